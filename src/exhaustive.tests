@@ -1,0 +1,78 @@
+import random
+import ./histories { dequeue, doubtful_history, enqueue }
+
+expect find_violation(1, [], []) is none
+
+test "enqueues that overlap may take effect in either order, and others may not" {
+  leaves = dequeue(:value(2), 4, 5)
+  expect find_violation(2, [], [enqueue(1, :ok, 0, 2), enqueue(2, :ok, 1, 3), leaves]) is none
+  expect find_violation(2, [], [enqueue(1, :ok, 0, 1), enqueue(2, :ok, 2, 3), leaves])
+    == Violation { culprit: leaves, items: [1, 2], expected: :value(1) }
+}
+
+test "a queue is full at its capacity, and no sooner" {
+  refused = [enqueue(1, :ok, 0, 1), enqueue(2, :full, 2, 3)]
+  expect find_violation(1, [], refused) is none
+  expect find_violation(2, [], refused)?.expected == :ok
+  expect find_violation(1, [], [enqueue(1, :ok, 0, 1), enqueue(2, :ok, 2, 3)])?.expected == :full
+}
+
+test "of two dequeues that get the same value, the one that ends later is blamed" {
+  late = dequeue(:value(1), 2, 9)
+  expect find_violation(2, [], [enqueue(1, :ok, 0, 1), late, dequeue(:value(1), 3, 4)])
+    == Violation { culprit: late, items: [], expected: :empty }
+}
+
+fn permutations(entries: [Entry]) -> List<List<Entry>> {
+  if entries.is_empty() { return [[]] }
+  var all = List<List<Entry>>()
+  for at, entry in entries {
+    for rest in permutations(entries[..at] + entries[at + 1..]) { all.push([entry] + rest) }
+  }
+
+  all
+}
+
+// How many of the entries can be run in this order, before one is out of turn or answered wrongly.
+fn explained_count(capacity: Int, order: [Entry]) -> Int {
+  var queue = Deque<Int>()
+  for at, entry in order {
+    if order[at..].any(later => later.ended < entry.started) { return at }
+    answer: Answer = match entry.call {
+      :enqueue(_) if queue.size == capacity => :full
+      :enqueue(value) => {
+        queue.push_back(value)
+        :ok
+      }
+      :dequeue => if queue.pop_front() is some(value) { :value(value) } else { :empty }
+    }
+
+    if answer != entry.answer { return at }
+  }
+
+  order.size
+}
+
+test "the verdict and the culprit agree with trying each permutation" (seed: u64) {
+  var rng = random.new(seed)
+  capacity = rng.between(1, 3)
+  entries = doubtful_history(edit rng, capacity, 6)
+
+  // For each order, the earliest end among the entries that it leaves unexplained.
+  stops = permutations(entries).map(order => {
+    order[explained_count(capacity, order)..].map(entry => entry.ended).min()
+  })
+
+  violation = find_violation(capacity, [], entries)
+  expect (violation is none) == stops.has(none)
+  if violation is some(found) {
+    expect entries.has(found.culprit)
+    expect found.culprit.ended == stops.filter_map(stop => stop).max()
+    expect found.expected != found.culprit.answer
+  }
+}
+
+test "of two that end together, the one that can't be explained is blamed" {
+  wrong = dequeue(:garbage, 0, 1)
+  expect find_violation(1, [], [dequeue(:empty, 0, 1), wrong])?.culprit == wrong
+}

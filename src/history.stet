@@ -1,0 +1,61 @@
+// What the threads asked of a queue and were told, and the plain queue that this is judged by.
+
+pub type Call = enqueue(Int) | dequeue
+
+Call is Shown {
+  fn text(self) -> Text {
+    match self {
+      :enqueue(value) => "enqueue {value}"
+      :dequeue => "dequeue"
+    }
+  }
+}
+
+// `garbage` is what a dequeue gets from a slot that nobody has written.
+pub type Answer = ok | full | value(Int) | empty | garbage
+
+Answer is Shown {
+  fn text(self) -> Text {
+    match self {
+      :ok => "ok"
+      :full => "full"
+      :value(value) => "{value}"
+      :empty => "empty"
+      :garbage => "garbage"
+    }
+  }
+}
+
+// A finished operation. A history is a list of these. `started` and `ended` are the positions of
+// its first and last steps in the schedule.
+pub data Entry { thread: Size, call: Call, answer: Answer, started: Size, ended: Size }
+  where started <= ended
+
+// What a plain sequential queue that holds `items`, oldest first, answers to a call.
+pub fn plain_answer(capacity: Int, items: [Int], call: Call) -> Answer {
+  match call {
+    :enqueue(_) => if items.size < capacity { :ok } else { :full }
+    :dequeue => if items.first() is some(oldest) { :value(oldest) } else { :empty }
+  }
+}
+
+// Whether a plain queue that starts with `items` gives each entry its answer, when they're called
+// one after another, and no entry comes before one that had ended when it started.
+pub spec fn explains(capacity: Int, items: [Int], order: [Entry]) -> Bool {
+  first = order.first() else return true
+  rest = order[1..]
+  if any later in rest { later.ended < first.started } { return false }
+
+  match first.call {
+    :enqueue(value) => if items.size < capacity {
+      first.answer is :ok and explains(capacity, items + [value], rest)
+    } else {
+      first.answer is :full and explains(capacity, items, rest)
+    }
+    :dequeue => if items.size > 0 {
+      first.answer is :value(got) and got == items[0] and explains(capacity, items[1..], rest)
+    } else {
+      first.answer is :empty and explains(capacity, items, rest)
+    }
+  }
+}
