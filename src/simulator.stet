@@ -1,0 +1,171 @@
+// Runs threads against the modeled queue, a step at a time. A step is one access to shared memory.
+import ./history { Answer, Call, Entry }
+import ./model { End, Model }
+
+// One call that a thread makes. A thread makes its calls in the order in which they're listed.
+pub data Operation { thread: Size, call: Call }
+
+pub type Counter = head | tail
+
+// What a step did.
+pub type Access =
+  | locked
+  | unlocked
+  | loaded(Counter, Size)
+  | stored(Counter, Size)
+  | swapped(Counter, from: Size, to: Size)
+  | swap_failed(Counter, expected: Size)
+  | wrote(slot: Size, value: Int)
+  | fetched(slot: Size, answer: Answer)
+
+// `operation` is a position in the list of operations. `could_continue` says whether the thread
+// could have taken the next step too.
+pub data Step { thread: Size, operation: Size, access: Access, could_continue: Bool }
+
+// What an operation does next. Its own counter is the one that it advances.
+type Phase = begin | load_own | load_other | use_slot | advance | unlock(Answer)
+
+type Thread {
+  operations: Deque<Size> = Deque(),  // The first of these is under way, or begins next.
+  phase: Phase = :begin,
+  started: Size = 0,
+  count: Size = 0,  // What it loaded from its own counter.
+  slot_answer: Answer = :ok,
+}
+
+// The shared memory of one end of the queue.
+type EndState { count: Size = 0, is_locked: Bool = false }
+
+pub type Simulator {
+  model: Model,
+  calls: List<Call>,
+  threads: List<Thread>,
+  ends: [EndState; 2],           // By Counter.
+  slots: Map<Int, Int> = Map(),  // Only those that have been written.
+  pub readonly steps: List<Step> = [],
+  pub readonly history: List<Entry> = [],  // In the order in which the operations ended.
+}
+
+pub fn Simulator.new(model: Model, thread_count: Size, operations: [Operation]) -> Simulator {
+  var threads = List.filled(thread_count, Thread {})
+  for at, operation in operations { threads[operation.thread].operations.push_back(at) }
+  Simulator {
+    model,
+    calls: operations.map(operation => operation.call),
+    threads,
+    ends: [EndState {}, EndState {}],
+  }
+}
+
+// The operation that the thread's next step belongs to, or none if it has finished them all.
+pub fn Simulator.next_operation(self, thread: Size) -> Size? { @threads[thread].operations.first() }
+
+// A thread can run unless it has finished, or its next step takes a lock that's held.
+pub fn Simulator.can_run(self, thread: Size) -> Bool {
+  operation = @next_operation(thread) else return false
+  is_locked = @ends[Int(own_counter(@calls[operation]))].is_locked
+  not (@threads[thread].phase is :begin and is_locked)
+}
+
+pub fn Simulator.step(edit self, thread: Size) {
+  require @can_run(thread)
+
+  operation = @threads[thread].operations[0]
+  call = @calls[operation]
+  if @threads[thread].phase is :begin { @threads[thread].started = @steps.size }
+
+  (access, next) = @perform(thread, call)
+  edit state = @threads[thread]
+  match next {
+    :go_to(phase) => state.phase = phase
+    :finish(answer) => {
+      @history.push(Entry { thread, call, answer, started: state.started, ended: @steps.size })
+      _ = state.operations.pop_front()
+      state.phase = :begin
+    }
+  }
+
+  @steps.push(Step { thread, operation, access, could_continue: @can_run(thread) })
+}
+
+// Runs what's left with no preemption: the latest thread for as long as it can run, and then the
+// next that can. There's no deadlock, since an operation takes at most one lock.
+pub fn Simulator.finish(edit self) {
+  var thread = @steps.last()?.thread else 0
+  while @history.size < @calls.size {
+    while not @can_run(thread) { thread = (thread + 1) % @threads.size }
+    @step(thread)
+  }
+}
+
+type Next = go_to(Phase) | finish(Answer)
+
+fn own_counter(call: Call) -> Counter {
+  if call is :dequeue { :head } else { :tail }
+}
+
+// The queue's algorithm. Makes the thread's next access, and returns it with what follows.
+fn Simulator.perform(edit self, thread: Size, call: Call) -> (Access, Next) {
+  own = own_counter(call)
+  end = if call is :dequeue { @model.dequeue } else { @model.enqueue }
+  edit state = @threads[thread]
+
+  match state.phase {
+    :begin if end.sync is :lock => {
+      @ends[Int(own)].is_locked = true
+      (:locked, :go_to(:load_own))
+    }
+    :begin | :load_own => {
+      state.count = @ends[Int(own)].count
+      (:loaded(own, state.count), :go_to(:load_other))
+    }
+    :load_other => {
+      other: Counter = if own is :head { :tail } else { :head }
+      count = @ends[Int(other)].count
+      next: Next = match call {
+        :enqueue(_) if @model.looks_full(count, state.count) => give(end, :full)
+        :dequeue if count == state.count => give(end, :empty)
+        else => :go_to(if end.order is :slot_first { :use_slot } else { :advance })
+      }
+
+      (:loaded(other, count), next)
+    }
+    :use_slot => {
+      slot = state.count % @model.capacity
+      access: Access = if call is :enqueue(value) {
+        @slots[slot] = value
+        state.slot_answer = :ok
+        :wrote(slot, value)
+      } else {
+        state.slot_answer = if @slots.get(slot) is some(value) { :value(value) } else { :garbage }
+        :fetched(slot, state.slot_answer)
+      }
+
+      (
+        access,
+        if end.order is :slot_first { :go_to(:advance) } else { give(end, state.slot_answer) },
+      )
+    }
+    :advance => {
+      if end.sync is :cas and @ends[Int(own)].count != state.count {
+        return (:swap_failed(own, state.count), :go_to(:load_own))
+      }
+
+      to = @model.next_count(state.count)
+      @ends[Int(own)].count = to
+      (
+        if end.sync is :cas { :swapped(own, state.count, to) } else { :stored(own, to) },
+        if end.order is :slot_first { give(end, state.slot_answer) } else { :go_to(:use_slot) },
+      )
+    }
+    :unlock(answer) => {
+      @ends[Int(own)].is_locked = false
+      (:unlocked, :finish(answer))
+    }
+  }
+}
+
+// What follows once an operation has its answer.
+fn give(end: End, answer: Answer) -> Next {
+  if end.sync is :lock { :go_to(:unlock(answer)) } else { :finish(answer) }
+}
