@@ -1,6 +1,7 @@
 import random
 import ./exhaustive
 import ./model { Order, Sync }
+import ./samples
 
 fn ring(capacity: Int, enqueue: Sync, dequeue: Sync) -> Model {
   Model { capacity, enqueue: End { sync: enqueue }, dequeue: End { sync: dequeue } }
@@ -73,15 +74,6 @@ test "a lock holds up only its own end of the queue" {
 test "the sound designs are linearizable in any interleaving" (seed: u64) {
   var rng = random.new(seed)
   model = ring(rng.between(1, 3), :lock, each(Sync.lock, :cas))
-  operations = List.filled_by(10, at => {
-    Operation { thread: rng.below(3), call: if rng.chance(0.5) { :enqueue(at) } else { :dequeue } }
-  })
-
-  var simulator = Simulator(model, 3, operations)
-  while simulator.history.size < operations.size {
-    thread = rng.below(3)
-    if simulator.can_run(thread) { simulator.step(thread) }
-  }
-
-  expect exhaustive.find_violation(model.capacity, [], simulator.history) is none
+  run = samples.random_run(edit rng, model, 10)
+  expect exhaustive.find_violation(model.capacity, [], run.history) is none
 }

@@ -1,0 +1,90 @@
+// Replays a schedule against the simulated queue, and measures the run that it gives.
+import ./history { Entry }
+import ./model { Model }
+import ./schedule { Burst, Schedule }
+import ./simulator { Operation, Simulator, Step }
+
+// The size of a schedule.
+pub data Cost { operations: Size, preemptions: Size }
+
+pub fn Cost.is_below(self, other: Cost) -> Bool {
+  (@operations, @preemptions) < (other.operations, other.preemptions)
+}
+
+Cost is Shown {
+  fn text(self) -> Text {
+    "{@operations.with_noun("operation", "operations")}, "
+      + @preemptions.with_noun("preemption", "preemptions")
+  }
+}
+
+// Every step of a simulation that has finished, and the history that came of them.
+pub type Run {
+  pub readonly threads: List<Text>,
+  pub readonly operations: List<Operation>,
+  pub readonly steps: List<Step>,
+  pub readonly history: List<Entry>,
+}
+
+// Finishes a simulation of these operations.
+pub fn Run.new(threads: [Text], operations: [Operation], take simulator: Simulator) -> Run {
+  simulator.finish()
+  Run { threads, operations, steps: simulator.steps, history: simulator.history }
+}
+
+// Whether the step at this position is the last before a preemption.
+pub fn Run.is_preempted_after(self, at: Size) -> Bool {
+  step = @steps[at]
+  step.could_continue and @steps.get(at + 1) is some(next) and next.thread != step.thread
+}
+
+pub fn Run.cost(self) -> Cost {
+  var preemptions = 0
+  for at in 0..@steps.size {
+    if @is_preempted_after(at) { preemptions += 1 }
+  }
+
+  Cost { operations: @operations.size, preemptions }
+}
+
+// The schedule that repeats this run, step for step.
+pub fn Run.schedule(self) -> Schedule {
+  var bursts = List<Burst>()
+  for steps in @steps.chunks_by(step => step.thread) {
+    bursts.push(Burst { thread: steps[0].thread, steps: steps.size })
+  }
+
+  Schedule { threads: @threads, operations: @operations, bursts }
+}
+
+pub table Obstacle | message: LogLine {
+  finished         | "has finished its operations"
+  blocked          | "is waiting for a lock"
+}
+
+// The schedule gives a step to a thread that can't run. Steps are numbered from 1.
+pub data Mismatch { step_number: Int, thread: Text, obstacle: Obstacle }
+
+// Takes exactly the schedule's steps, and then finishes any operations that are left.
+pub fn replay(model: Model, schedule: Schedule) -> Run {
+  var simulator = Simulator(model, schedule.threads.size, schedule.operations)
+  for burst in schedule.bursts {
+    for _ in 0..burst.steps {
+      if not simulator.can_run(burst.thread) {
+        fail Mismatch {
+          step_number: simulator.steps.size + 1,
+          thread: schedule.threads[burst.thread],
+          obstacle: if simulator.next_operation(burst.thread) is none {
+            :finished
+          } else {
+            :blocked
+          },
+        }
+      }
+
+      simulator.step(burst.thread)
+    }
+  }
+
+  Run(schedule.threads, schedule.operations, simulator)
+}
