@@ -1,0 +1,5 @@
+{
+  "capacity": 8,
+  "enqueue": { "sync": "cas", "order": "counter_first" },
+  "dequeue": { "sync": "cas" }
+}

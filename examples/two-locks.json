@@ -1,0 +1,5 @@
+{
+  "capacity": 8,
+  "enqueue": { "sync": "lock" },
+  "dequeue": { "sync": "lock" }
+}

@@ -1,0 +1,57 @@
+// Records random runs of the modeled queue, to find one that's worth shrinking.
+import random
+import ./checker
+import ./history { Call }
+import ./model { Model }
+import ./replay { Run }
+import ./simulator { Operation, Simulator }
+
+// Producers only enqueue, consumers only dequeue, and mixed threads do either at random. Each
+// thread makes `operations` calls.
+pub data Workload { producers: Size, consumers: Size, mixed: Size, operations: Size }
+
+// Returns the first of `run_count` random runs whose history isn't linearizable.
+pub fn find_failure(model: Model, workload: Workload, seed: Int, run_count: Int) -> Run? {
+  for index in 0..run_count {
+    var rng = random.stream(seed, index)
+    run = random_run(edit rng, model, workload)
+    if not checker.is_linearizable(model.capacity, run.history) { return run }
+  }
+
+  none
+}
+
+table Role | prefix: Str | enqueue_share: F64 {
+  producer | "P"         | 1.0
+  consumer | "C"         | 0.0
+  mixed    | "M"         | 0.5
+}
+
+fn random_run(edit rng: random.Rng, model: Model, workload: Workload) -> Run {
+  var threads = List<Text>(), operations = List<Operation>(), value = 0
+  counts = [workload.producers, workload.consumers, workload.mixed]
+  for role in Role.all {
+    for number in 1..=counts[Int(role)] {
+      for _ in 0..workload.operations {
+        is_enqueue = rng.chance(role.enqueue_share)
+        if is_enqueue { value += 1 }
+        call: Call = if is_enqueue { :enqueue(value) } else { :dequeue }
+        operations.push(Operation { thread: threads.size, call })
+      }
+
+      threads.push("{role.prefix}{number}")
+    }
+  }
+
+  // Some faults need frequent switches, and others a thread that stalls while others get a long
+  // way ahead. So the chance of a switch differs from run to run, between 1 and 1/64.
+  var simulator = Simulator(model, threads.size, operations), thread = 0
+  switch_odds = 1 << rng.below(7)
+  while simulator.history.size < operations.size {
+    if rng.below(switch_odds) == 0 { thread = rng.below(threads.size) }
+    while not simulator.can_run(thread) { thread = rng.below(threads.size) }
+    simulator.step(thread)
+  }
+
+  Run(threads, operations, simulator)
+}
