@@ -4,14 +4,19 @@ import ./history { Answer, Call, Entry }
 
 pub fn is_linearizable(capacity: Int, history: [Entry]) -> Bool {
   events = to_events(history) else return false
-  Search(capacity, events).finds_order()
+  search = Search(capacity, events)
+
+  // A long queue can be in very many orders, and the last search has to try them all before it can
+  // say no. So cheaper tests, which every linearizable history passes, come first.
+  not search.has_overtaking() and search.finds_order(:any_item) and search.finds_order(:oldest_item)
 }
 
-// A value in the queue. It's none for every value that's never dequeued, since their order can't
-// be seen.
-type Item = Int?
+// Stands for a value in the queue. The values that are never dequeued share one, `stays`, since
+// their order can't be seen.
+type Item = Int
+const stays = -1
 
-type Effect = adds(Item) | removes(Int) | sees_full | sees_empty
+type Effect = adds(Item) | removes(Item) | sees_full | sees_empty
 
 // An item that's added leaves no sooner than `leaves_from`, and no later than `leaves_by`.
 type Event {
@@ -25,37 +30,54 @@ type Event {
 // Later than any step.
 const never_step = Int.max_value()
 
-// Returns the events in the order in which they started, or none if a queue never gives one of
-// the answers.
-fn to_events(history: [Entry]) -> List<Event>? {
-  var enqueue_counts = Map<Int, Int>(), dequeues = Map<Int, Entry>()
-  for entry in history {
-    match (entry.call, entry.answer) {
-      (:enqueue(value), :ok) => enqueue_counts.increment(value)
-      (:dequeue, :value(value)) => dequeues[value] = entry
-      else => {}
-    }
+// A value that's dequeued `count` times. One of those dequeues ran from `started` to `ended`.
+type Departure { item: Item, started: Int, ended: Int, count: Int = 0, enqueue_count: Int = 0 }
+
+fn find_departures(history: [Entry]) -> Map<Int, Departure> {
+  var departures = Map<Int, Departure>()
+  for at, entry in history {
+    :value(value) = entry.answer else continue
+    first = Departure { item: at, started: entry.started, ended: entry.ended }
+    departures.get_or_insert(value, first).count += 1
   }
+
+  for entry in history {
+    (:enqueue(value), :ok) = (entry.call, entry.answer) else continue
+    if edit departures.get(value) is some(departure) { departure.enqueue_count += 1 }
+  }
+
+  departures
+}
+
+// Returns the events in the order in which they started, or none if a queue never gives one of
+// the answers, or a value is dequeued more often than it's enqueued.
+fn to_events(history: [Entry]) -> List<Event>? {
+  departures = find_departures(history)
+  if departures.any((_, departure) => departure.count > departure.enqueue_count) { return none }
 
   var events = List<Event>()
   for entry in history {
-    effect: Effect = match (entry.call, entry.answer) {
-      (:enqueue(value), :ok) => :adds(if dequeues.has(value) { value } else { none })
-      (:enqueue(_), :full) => :sees_full
-      (:dequeue, :value(value)) => :removes(value)
-      (:dequeue, :empty) => :sees_empty
+    var event = Event { effect: :sees_full, started: entry.started, ended: entry.ended }
+    match (entry.call, entry.answer) {
+      (:enqueue(value), :ok) => if departures.get(value) is some(departure) {
+        event.effect = :adds(departure.item)
+
+        // If a value is enqueued more than once, there's no telling which dequeue is whose.
+        if departure.enqueue_count == 1 {
+          event.leaves_from = departure.started
+          event.leaves_by = departure.ended
+        }
+      } else {
+        event.effect = :adds(stays)
+        event.leaves_from = never_step
+      }
+      (:enqueue(_), :full) => event.effect = :sees_full
+      (:dequeue, :value(value)) => {
+        departure = departures.get(value) else panic("each dequeued value has a departure")
+        event.effect = :removes(departure.item)
+      }
+      (:dequeue, :empty) => event.effect = :sees_empty
       else => return none
-    }
-
-    var event = Event { effect, started: entry.started, ended: entry.ended }
-    if effect is :adds(none) { event.leaves_from = never_step }
-
-    // If a value is enqueued more than once, there's no telling which dequeue is whose.
-    if effect is :adds(some(value))
-        and enqueue_counts.get(value) == 1
-        and dequeues.get(value) is some(dequeue) {
-      event.leaves_from = dequeue.started
-      event.leaves_by = dequeue.ended
     }
 
     events.push(event)
@@ -68,6 +90,13 @@ fn to_events(history: [Entry]) -> List<Event>? {
 // Where an order has got to. It has placed the first `seen` events, apart from those in `open`,
 // which are the ones that may come next. They're listed by when they ended.
 type State { seen: Size = 0, open: List<Size> = [], items: List<Item> = [] }
+
+fn State.position_to_remove(self, removal: Removal, item: Item) -> Int? {
+  match removal {
+    :oldest_item => if @items.first() == item { 0 } else { none }
+    :any_item => @items.find(item)
+  }
+}
 
 type Search {
   capacity: Int,
@@ -84,7 +113,19 @@ fn Search.new(capacity: Int, events: [Event]) -> Search {
   Search { capacity, events, soonest_leave }
 }
 
-fn Search.finds_order(self) -> Bool {
+// Whether an item left before it was added, or before one that was surely ahead of it.
+fn Search.has_overtaking(self) -> Bool {
+  @events.any(event => {
+    first_behind = @events.partition_point(other => other.started <= event.ended)
+    event.leaves_by < event.started or @soonest_leave[first_behind] < event.leaves_from
+  })
+}
+
+// Which item a dequeue may take. If it's any, the items are kept sorted, so that orders which have
+// placed the same events reach the same state.
+type Removal = oldest_item | any_item
+
+fn Search.finds_order(self, removal: Removal) -> Bool {
   var waiting: List<State> = [State {}], forks = Set<State>(), choices = List<Size>()
   while waiting.pop() is some(next) {
     var state = next
@@ -92,16 +133,16 @@ fn Search.finds_order(self) -> Bool {
       @open_more(edit state)
       if state.open.is_empty() { return true }
 
-      @list_choices(state, edit choices)
+      @list_choices(state, removal, edit choices)
       first = choices.first() else break
       if choices.size > 1 and not forks.add(state) { break }
       for choice in reverse choices[1..] {
         var other = copy state
-        @place(edit other, choice)
+        @place(edit other, removal, choice)
         waiting.push(other)
       }
 
-      @place(edit state, first)
+      @place(edit state, removal, first)
     }
   }
 
@@ -119,7 +160,7 @@ fn Search.open_more(self, edit state: State) {
 }
 
 // Lists the positions in `state.open` that are worth placing next.
-fn Search.list_choices(self, state: State, edit choices: List<Size>) {
+fn Search.list_choices(self, state: State, removal: Removal, edit choices: List<Size>) {
   choices.clear()
   var soonest_leave = @soonest_leave[state.seen]
   for open in state.open { soonest_leave = min(soonest_leave, @events[open].leaves_by) }
@@ -129,7 +170,7 @@ fn Search.list_choices(self, state: State, edit choices: List<Size>) {
     fits = match event.effect {
       // An item can't go ahead of one that has to leave before it can.
       :adds(_) => state.items.size < @capacity and event.leaves_from <= soonest_leave
-      :removes(value) => not state.items.is_empty() and state.items[0] == value
+      :removes(value) => state.position_to_remove(removal, value) is not none
       :sees_full => state.items.size == @capacity
       :sees_empty => state.items.is_empty()
     }
@@ -149,10 +190,16 @@ fn Search.list_choices(self, state: State, edit choices: List<Size>) {
   }
 }
 
-fn Search.place(self, edit state: State, choice: Size) {
+fn Search.place(self, edit state: State, removal: Removal, choice: Size) {
   match @events[state.open.remove(choice)].effect {
-    :adds(item) => state.items.push(item)
-    :removes(_) => _ = state.items.remove(0)
+    :adds(item) => match removal {
+      :oldest_item => state.items.push(item)
+      :any_item => state.items.insert(state.items.partition_point(other => other <= item), item)
+    }
+    :removes(item) => {
+      at = state.position_to_remove(removal, item) else panic("a choice fits")
+      _ = state.items.remove(at)
+    }
     :sees_full | :sees_empty => {}
   }
 }

@@ -1,6 +1,6 @@
 import random
 import ./exhaustive
-import ./histories { correct_history, doubtful_history }
+import ./histories { correct_history, dequeue, doubtful_history, enqueue }
 import ./model { End, Model }
 import ./samples { random_run }
 
@@ -19,12 +19,12 @@ test "it agrees with the exhaustive search on made-up histories" (seed: u64) {
 
 test "it agrees with the exhaustive search on simulated runs" (
   seed: u64,
-  enqueue: End,
-  dequeue: End,
+  tail_end: End,
+  head_end: End,
 ) {
   var rng = random.new(seed)
   capacity = rng.between(1, 3)
-  model = Model { capacity, enqueue, dequeue, counters_wrap_at: 2 * capacity }
+  model = Model { capacity, enqueue: tail_end, dequeue: head_end, counters_wrap_at: 2 * capacity }
   for size in 0..12 {
     expect_agreement(capacity, random_run(edit rng, model, size).history)
   }
@@ -34,4 +34,30 @@ test "a long correct history is accepted" {
   var rng = random.new(each(0..4))
   capacity = each(1, 8, 64)
   expect is_linearizable(capacity, correct_history(edit rng, capacity, 2000, 4, 2000))
+}
+
+// The queue holds 60 pairs of values, each of which may be in either order.
+fn long_queue_then(ending: [Entry]) -> List<Entry> {
+  var history = copy ending
+  for value in 0..120 {
+    pair = value / 2 * 2
+    history.push(enqueue(value, :ok, pair, pair + 1))
+    history.push(dequeue(:value(value), 200 + pair, 201 + pair))
+  }
+
+  history
+}
+
+test "a late fault is found without trying each order of a long queue" {
+  expect is_linearizable(120, long_queue_then([]))
+  ending = each(
+    copy [dequeue(:value(7), 400, 401)][..],
+    [dequeue(:value(500), 400, 401)],
+    [dequeue(:value(500), 400, 401), enqueue(500, :ok, 402, 403)],
+    [enqueue(500, :ok, 400, 401), enqueue(501, :ok, 402, 403), dequeue(:value(501), 404, 405)],
+    [enqueue(500, :ok, 400, 401), dequeue(:empty, 402, 403)],
+    [enqueue(500, :full, 400, 401)],
+    [enqueue(500, :ok, 150, 151)],
+  )
+  expect not is_linearizable(120, long_queue_then(ending))
 }
