@@ -31,6 +31,14 @@ Answer is Shown {
 pub data Entry { thread: Size, call: Call, answer: Answer, started: Size, ended: Size }
   where started <= ended
 
+// The value that this put in the queue or took out of it, if any.
+pub fn Entry.moved_value(self) -> Int? {
+  match (@call, @answer) {
+    (:enqueue(value), :ok) | (:dequeue, :value(value)) => value
+    else => none
+  }
+}
+
 // What a plain sequential queue that holds `items`, oldest first, answers to a call.
 pub fn plain_answer(capacity: Int, items: [Int], call: Call) -> Answer {
   match call {
