@@ -39,6 +39,8 @@ pub fn Run.is_preempted_after(self, at: Size) -> Bool {
 }
 
 pub fn Run.cost(self) -> Cost {
+  claim result.operations == @operations.size
+
   var preemptions = 0
   for at in 0..@steps.size {
     if @is_preempted_after(at) { preemptions += 1 }

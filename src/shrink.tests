@@ -1,0 +1,71 @@
+import random
+import system { FakeLog }
+import ./exhaustive
+import ./replay { Cost, replay }
+import ./samples { random_run, replay_text, unguarded }
+
+with Log = FakeLog.new()
+
+fn failing_start(seed: Int, size: Int) -> Counterexample {
+  var rng = random.new(seed)
+  loop {
+    if Counterexample.of(unguarded, random_run(edit rng, unguarded, size)) is some(start) {
+      return start
+    }
+  }
+}
+
+fn expect_fully_shrunk(run: Run) {
+  replayed = replay(unguarded, run.schedule())
+  expect exhaustive.find_violation(2, [], replayed.history) is not none
+  for move in moves.list_moves(run) {
+    moved = moves.apply(run, move).run(unguarded, run.threads)
+    if moved.cost().is_below(run.cost()) {
+      expect exhaustive.find_violation(2, [], moved.history) is none
+    }
+  }
+}
+
+test "what's left still fails, and no move makes it smaller" (seed: Int) {
+  outcome = shrink(unguarded, failing_start(seed, 16), each(1, 3))
+  expect_fully_shrunk(outcome.smallest)
+}
+
+test "each move of a schedule that can't shrink is tried once, by any number of workers" {
+  text = "thread A: enqueue 1\nthread B: enqueue 2\nthread C: dequeue, dequeue\nrun A 1\nrun B 4\nrun A 3"
+  run = replay_text(unguarded, text)
+  start = Counterexample.of(unguarded, run) else panic("the enqueue of 2 is lost")
+  worker_count = each(1, 3, 40)
+  expect simulate(only: [], () => shrink(unguarded, start, worker_count))
+    == Outcome { smallest: run, candidates_tried: moves.list_moves(run).size }
+  expect Log.lines.is_empty()
+}
+
+fn logged_costs() -> List<(Int, Int)> {
+  Log.lines.map(line => {
+    numbers =
+      line.words().filter_map(word => word.cut('=').1.map(digits => digits.to_int()) else none)
+    (numbers[0], numbers[1])
+  })
+}
+
+fn pair(cost: Cost) -> (Int, Int) { (cost.operations, cost.preemptions) }
+
+test "however the workers interleave, the best only shrinks, and the log follows it" {
+  start = failing_start(each(0..3), 10)
+  changed = tasks.Notify.new()
+  with Shared = Board(start, 3, changed) {
+    // The best is the last one logged, and each line of the log is below the one before.
+    always(
+      () => {
+        costs = [pair(start.cost)] + logged_costs()
+        costs.last() == pair(Shared.best().run.cost())
+          and (every at in 1..costs.size { costs[at] < costs[at - 1] })
+      },
+      () => simulate(only: [], () => cores.each(3, _ => work(unguarded, changed))),
+    )
+
+    expect not Log.lines.is_empty()
+    expect_fully_shrunk(Shared.best().run)
+  }
+}
