@@ -1,15 +1,29 @@
 // The command line, its files and its exit codes.
 import cli
+import cores
 import io
 import system
+import ./board { Counterexample }
+import ./finding
 import ./model { Model }
+import ./replay { Run, replay }
+import ./report { report }
+import ./schedule
+import ./shrink { WorkerCount, shrink }
 import ./stress
 
 // Shrinks a thread interleaving that breaks a simulated queue's linearizability.
 type Command =
+  | shrink(model: cli.File, schedule: cli.File, ShrinkOptions)  // shrink a schedule that fails
   | stress(model: cli.File, StressOptions)  // print a random schedule that fails
 
 Command is cli.Cli
+
+data ShrinkOptions {
+  workers: WorkerCount?,  // one for each core, unless given
+}
+
+ShrinkOptions is cli.Cli
 
 data StressOptions {
   producers: Size = 2,     // threads that only enqueue
@@ -30,6 +44,33 @@ fn read_model(file: cli.File) -> Model {
   model.parse(source) catch e { fail Failure.bad_input("{file.path()}: {e}") }
 }
 
+fn read_recording(model: Model, file: cli.File) -> Run {
+  text = io.read_text(file.path()) catch e { fail Failure.bad_input("{e}") }
+  recorded = schedule.parse(text) catch e {
+    fail Failure.bad_input("{file.path()}: line {e.line_number}: {e.problem.message}")
+  }
+
+  replay(model, recorded) catch e {
+    fail Failure.bad_input(
+      "{file.path()} doesn't fit the model: at step {e.step_number}, {e.thread} {e.obstacle.message}"
+    )
+  }
+}
+
+fn run_shrink(model: Model, take recorded: Run, options: ShrinkOptions) -> Text {
+  start = Counterexample.of(model, recorded)
+    else fail Failure.nothing_fails("the history is linearizable, so there's nothing to shrink")
+  recorded_cost = start.cost
+  outcome = shrink(model, start, options.workers else cores.count())
+
+  confirmed = finding.confirm(model, outcome.smallest.schedule().to_text()) catch _ {
+    panic("a run's own schedule can be read and replayed")
+  }
+
+  found = confirmed else panic("the two checkers agree that the smallest schedule fails")
+  report(found, recorded_cost, outcome.candidates_tried)
+}
+
 fn run_stress(model: Model, options: StressOptions) -> Text {
   StressOptions { producers, consumers, mixed, operations, runs, seed } = options
   workload = stress.Workload { producers, consumers, mixed, operations }
@@ -40,6 +81,10 @@ fn run_stress(model: Model, options: StressOptions) -> Text {
 
 fn run_command_line(command: Command) {
   output = match command {
+    :shrink(model_file, schedule_file, options) => {
+      model = read_model(model_file)
+      run_shrink(model, read_recording(model, schedule_file), options)
+    }
     :stress(model_file, options) => run_stress(read_model(model_file), options)
   }
 

@@ -1,5 +1,5 @@
 // These tests run the real main on a simulated machine.
-import server/scenarios { CommandResult, run_command }
+import server/scenarios { CommandResult, run_command, write_file }
 import ./checker
 import ./samples
 
@@ -43,5 +43,85 @@ test "a missing or invalid model is refused" with scenarios {
       exit_code: 2,
       stderr: "qshrink: no-room.json: \"capacity\": must be at least 1\n",
     }
+  })
+}
+
+const recording = """
+  thread isr: enqueue 7, enqueue 8
+  thread main: dequeue, dequeue, dequeue
+  run isr 7
+  run main 8
+  run isr 1
+  """
+
+const early_claim_report = """
+  # Recorded: 5 operations, 2 preemptions
+  # Smallest: 2 operations, 1 preemption
+  # Candidates tried: 21
+
+  thread isr: enqueue 8
+  thread main: dequeue
+  run isr 3
+  run main 4
+  run isr 1
+
+  # step  isr                 main
+  #       enqueue 8
+  #    1    load tail: 0
+  #    2    load head: 0
+  #    3    cas tail 0 to 1
+  #       ... preempted
+  #  4-7                      dequeue -> garbage (!)
+  #    8    write slot 0 = 8
+  #       -> ok
+
+  # (!) No sequential order explains main's dequeue -> garbage, at steps 4-7.
+  # In an order that gets as far as any, a plain queue holds [8] and answers 8.
+
+  """
+
+test "shrink reports the schedule, its history, the culprit and the count" with scenarios {
+  with_tool(() => {
+    write_file("recorded", recording)
+    expect run_command("shrink early-claim.json recorded --workers 1") == CommandResult {
+      stdout: early_claim_report,
+      stderr: "info: improved operations=4 preemptions=1\ninfo: improved operations=2 preemptions=1\n",
+    }
+  })
+}
+
+test "a report is a schedule that fails, and shrinks no further" with scenarios {
+  with_tool(() => {
+    write_file("recorded", run_command("stress early-claim.json --operations 10").stdout)
+    first = run_command("shrink early-claim.json recorded {each("", "--workers 3")}")
+    write_file("report", first.stdout)
+    second = run_command("shrink early-claim.json report")
+    expect (first.exit_code, second.exit_code, second.stderr) == (0, 0, "")
+    expect second.stdout.cut_text("\n\n").1 == first.stdout.cut_text("\n\n").1
+  })
+}
+
+test "a schedule that can't be shrunk is refused, with the reason" with scenarios {
+  (text, exit_code, message) = each(
+    ("", 1, "the history is linearizable, so there's nothing to shrink"),
+    (
+      "thread A: enqueue 1, dequeue",
+      1,
+      "the history is linearizable, so there's nothing to shrink",
+    ),
+    ("\nthread A: push 1", 2, "in: line 2: expected `enqueue INTEGER` or `dequeue`"),
+    (recording, 2, "in doesn't fit the model: at step 22, main has finished its operations"),
+  )
+  with_tool(() => {
+    write_file("in", text.replace("main 8", "main 80"))
+    expect run_command("shrink two-locks.json in")
+      == CommandResult { exit_code, stderr: "qshrink: {message}\n" }
+  })
+}
+
+test "the number of workers is checked" with scenarios {
+  with_tool(() => {
+    write_file("in", recording)
+    expect run_command("shrink early-claim.json in --workers {each(0, 257)}").exit_code == 2
   })
 }

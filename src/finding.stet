@@ -1,0 +1,28 @@
+// What's reported: a schedule's text, and the fault that replaying that very text shows.
+import ./exhaustive { Violation }
+import ./history { Entry, explains }
+import ./model { Model }
+import ./replay { Run, replay }
+import ./schedule
+
+pub type Finding {
+  pub readonly schedule_text: Text,
+  pub readonly run: Run,
+  pub readonly violation: Violation,
+}
+
+// Replays the text from scratch, and judges it without the workers' checker. Returns none if some
+// order explains its history.
+pub fn confirm(model: Model, schedule_text: Str) -> Finding? {
+  claim if succeeds and result is some(finding) {
+    finding.schedule_text == schedule_text
+      and finding.run == replay(model, schedule.parse(schedule_text))
+      and every order: List<Entry> {
+        if is_permutation(order, finding.run.history) { not explains(model.capacity, [], order) }
+      }
+  }
+
+  run = replay(model, schedule.parse(schedule_text))
+  violation = try exhaustive.find_violation(model.capacity, [], run.history)
+  Finding { schedule_text, run, violation }
+}

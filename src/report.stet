@@ -1,0 +1,81 @@
+// Lays out a finding. All but the schedule is in comments, so the report can be read as a schedule.
+import unicode
+import ./finding { Finding }
+import ./history { Entry }
+import ./replay { Cost, Run }
+import ./simulator { Access }
+
+pub fn report(finding: Finding, recorded: Cost, candidates_tried: Int) -> Text {
+  summary = """
+    Recorded: {recorded}
+    Smallest: {finding.run.cost()}
+    Candidates tried: {candidates_tried.with_commas()}
+    """
+
+  [
+    comment(summary),
+    finding.schedule_text,
+    comment(history_table(finding.run, finding.violation.culprit)),
+    comment(explanation(finding)),
+  ].join("\n")
+}
+
+fn comment(text: Str) -> Text { text.lines().map(line => "# {line}\n").join("") }
+
+// Has a column for each thread. An operation that's interrupted gets a row for each step, and any
+// other gets just one.
+fn history_table(run: Run, culprit: Entry) -> Text {
+  entries = Map.of(run.history, entry => (run.steps[entry.ended].operation, entry))
+  var rows: List<List<Text>> = [["step"] + run.threads], at = 0
+  while at < run.steps.size {
+    step = run.steps[at]
+    entry = entries.get(step.operation) else panic("each operation in a run has ended")
+    answer = "-> {entry.answer}{if entry == culprit { " (!)" } else { "" }}"
+
+    if run.steps[entry.started..entry.ended].all(other => other.thread == step.thread) {
+      rows.push(row(step_numbers(entry), step.thread, "{entry.call} {answer}"))
+      at = entry.ended
+    } else {
+      if at == entry.started { rows.push(row("", step.thread, "{entry.call}")) }
+      rows.push(row("{at + 1}", step.thread, "  {describe(step.access)}"))
+      if at == entry.ended { rows.push(row("", step.thread, answer)) }
+    }
+
+    if run.is_preempted_after(at) { rows.push(row("", step.thread, "... preempted")) }
+    at += 1
+  }
+
+  unicode.format_table(rows, [:right])
+}
+
+fn row(steps: Str, thread: Size, cell: Str) -> List<Text> {
+  var cells = List<Text>.filled(thread + 2, "")
+  cells[0] = steps
+  cells[thread + 1] = cell
+  cells
+}
+
+fn step_numbers(entry: Entry) -> Text { "{entry.started + 1}-{entry.ended + 1}" }
+
+fn describe(access: Access) -> Text {
+  match access {
+    :locked => "lock"
+    :unlocked => "unlock"
+    :loaded(counter, count) => "load {counter.name}: {count}"
+    :stored(counter, count) => "store {counter.name} = {count}"
+    :swapped(counter, from, to) => "cas {counter.name} {from} to {to}"
+    :swap_failed(counter, expected) => "cas {counter.name} {expected} fails"
+    :wrote(slot, value) => "write slot {slot} = {value}"
+    :fetched(slot, answer) => "read slot {slot}: {answer}"
+  }
+}
+
+fn explanation(finding: Finding) -> Text {
+  violation = finding.violation
+  culprit = violation.culprit
+  operation = "{finding.run.threads[culprit.thread]}'s {culprit.call} -> {culprit.answer}"
+  """
+    (!) No sequential order explains {operation}, at steps {step_numbers(culprit)}.
+    In an order that gets as far as any, a plain queue holds {violation.items} and answers {violation.expected}.
+    """
+}
