@@ -11,10 +11,15 @@ import ./replay { Cost, Run }
 pub type Counterexample { pub readonly run: Run, pub readonly cost: Cost }
   claim @cost == @run.cost()
 
-pub fn Counterexample.of(model: Model, take run: Run) -> Counterexample? {
-  if checker.is_linearizable(model.capacity, run.history) { return none }
+pub type Judgment = violated(Counterexample) | linearizable | undecided
+
+pub fn judge(model: Model, take run: Run, effort: checker.Effort) -> Judgment {
   cost = run.cost()
-  Counterexample { run, cost }
+  match checker.check(model.capacity, run.history, effort) {
+    :violated => :violated(Counterexample { run, cost })
+    :linearizable => :linearizable
+    :undecided => :undecided
+  }
 }
 
 spec fn is_smaller(new: Counterexample, best: Counterexample) -> Bool {
@@ -23,6 +28,9 @@ spec fn is_smaller(new: Counterexample, best: Counterexample) -> Bool {
       and new.cost.preemptions < best.cost.preemptions)
 }
 
+// The candidates that were tried, and those of them that the checker gave up on.
+pub data Counts { tried: Size = 0, undecided: Size = 0 }
+
 pub type Board {
   best_so_far: Counterexample,
   worker_count: Int,
@@ -30,7 +38,7 @@ pub type Board {
   first_move: Size = 0,
   moves_taken: Size = 0,
   idle_workers: Size = 0,
-  tried: Size = 0,
+  counts: Counts = Counts {},
 }
   // The best never grows, and never flips between equals.
   claim every method {
@@ -45,7 +53,9 @@ pub fn Board.best(self) -> Counterexample { @best_so_far }
 
 pub fn Board.best_cost(self) -> Cost { @best_so_far.cost }
 
-pub fn Board.candidates_tried(self) -> Size { @tried }
+pub fn Board.candidates(self) -> Counts { @counts }
+
+pub fn Board.count_undecided(edit self) { @counts.undecided += 1 }
 
 // Hands out each of the best's moves once. Returns none when they've run out, or `base` is no
 // longer the best.
@@ -53,7 +63,7 @@ pub fn Board.take_move(edit self, base: Cost, move_count: Size) -> Size? {
   if base != @best_so_far.cost or @moves_taken >= move_count { return none }
   move = (@first_move + @moves_taken) % move_count
   @moves_taken += 1
-  @tried += 1
+  @counts.tried += 1
   move
 }
 

@@ -2,11 +2,14 @@ import random
 import ./exhaustive
 import ./histories { correct_history, dequeue, doubtful_history, enqueue }
 import ./model { End, Model }
+import ./moves
 import ./samples { random_run }
+import ./stress
 
 fn expect_agreement(capacity: Int, history: [Entry]) {
   violation = exhaustive.find_violation(capacity, [], history)
-  expect is_linearizable(capacity, history) == (violation is none)
+  expect check(capacity, history, :quick)
+    == if violation is none { :linearizable } else { :violated }
 }
 
 test "it agrees with the exhaustive search on made-up histories" (seed: u64) {
@@ -33,7 +36,8 @@ test "it agrees with the exhaustive search on simulated runs" (
 test "a long correct history is accepted" {
   var rng = random.new(each(0..4))
   capacity = each(1, 8, 64)
-  expect is_linearizable(capacity, correct_history(edit rng, capacity, 2000, 4, 2000))
+  history = correct_history(edit rng, capacity, 2000, 4, 2000)
+  expect check(capacity, history, :quick) == :linearizable
 }
 
 // The queue holds 60 pairs of values, each of which may be in either order.
@@ -49,7 +53,7 @@ fn long_queue_then(ending: [Entry]) -> List<Entry> {
 }
 
 test "a late fault is found without trying each order of a long queue" {
-  expect is_linearizable(120, long_queue_then([]))
+  expect check(120, long_queue_then([]), :quick) == :linearizable
   ending = each(
     copy [dequeue(:value(7), 400, 401)][..],
     [dequeue(:value(500), 400, 401)],
@@ -59,5 +63,33 @@ test "a late fault is found without trying each order of a long queue" {
     [enqueue(500, :full, 400, 401)],
     [enqueue(500, :ok, 150, 151)],
   )
-  expect not is_linearizable(120, long_queue_then(ending))
+  expect check(120, long_queue_then(ending), :quick) == :violated
+}
+
+test "it gives up on a fault that only shows after trying each order of a long queue" {
+  // With each value enqueued twice, the cheap tests can't see that 501 overtakes 500.
+  var ending = List<Entry>()
+  for at, value in [500, 500, 501, 501] {
+    ending.push(enqueue(value, :ok, 400 + at, 400 + at))
+    ending.push(dequeue(:value(value), 500 - at, 500 - at))
+  }
+
+  expect check(120, ending, :quick) == :violated
+  expect check(120, long_queue_then(ending), :quick) == :undecided
+}
+
+// A worker once searched one of these until memory ran out.
+test "large candidates that fill a long queue with overlapping enqueues are decided" {
+  model = Model {
+    capacity: 64,
+    enqueue: End { sync: :cas, order: :counter_first },
+    dequeue: End { sync: :cas },
+    counters_wrap_at: 128,
+  }
+
+  workload = stress.Workload { producers: 4, consumers: 4, mixed: 0, operations: 250 }
+  run = stress.find_failure(model, workload, 2, 100) else panic("this design is faulty")
+  for move in moves.list_moves(run)[..24] {
+    expect check(64, moves.apply(run, move).run(model, run.threads).history, :quick) != :undecided
+  }
 }

@@ -3,7 +3,7 @@ import cli
 import cores
 import io
 import system
-import ./board { Counterexample }
+import ./board
 import ./finding
 import ./model { Model }
 import ./replay { Run, replay }
@@ -37,7 +37,7 @@ data StressOptions {
 StressOptions is cli.Cli
 
 // Each case holds the message for the user.
-type Failure = nothing_fails(Text) | bad_input(Text) | lost_output(Text)
+type Failure = nothing_fails(Text) | bad_input(Text) | lost_output(Text) | undecided(Text)
 
 fn read_model(file: cli.File) -> Model {
   source = io.read(file.path()) catch e { fail Failure.bad_input("{e}") }
@@ -58,8 +58,13 @@ fn read_recording(model: Model, file: cli.File) -> Run {
 }
 
 fn run_shrink(model: Model, take recorded: Run, options: ShrinkOptions) -> Text {
-  start = Counterexample.of(model, recorded)
-    else fail Failure.nothing_fails("the history is linearizable, so there's nothing to shrink")
+  start = match board.judge(model, recorded, :full) {
+    :violated(counterexample) => counterexample
+    :linearizable =>
+      fail Failure.nothing_fails("the history is linearizable, so there's nothing to shrink")
+    :undecided => fail Failure.undecided("the history has too many possible orders to check")
+  }
+
   recorded_cost = start.cost
   outcome = shrink(model, start, options.workers else cores.count())
 
@@ -68,7 +73,7 @@ fn run_shrink(model: Model, take recorded: Run, options: ShrinkOptions) -> Text 
   }
 
   found = confirmed else panic("the two checkers agree that the smallest schedule fails")
-  report(found, recorded_cost, outcome.candidates_tried)
+  report(found, recorded_cost, outcome.candidates)
 }
 
 fn run_stress(model: Model, options: StressOptions) -> Text {
@@ -100,6 +105,7 @@ fn main() -> u8 {
       :nothing_fails(text) => (u8(1), text)
       :bad_input(text) => (u8(2), text)
       :lost_output(text) => (u8(3), text)
+      :undecided(text) => (u8(4), text)
     }
 
     return io.report(exit_code, "qshrink: {system.unquoted_line(message)}")

@@ -21,7 +21,7 @@ test "stress prints a schedule that fails, and the same one for the same seed" w
     printed = run_command(arguments).stdout
     run = samples.replay_text(model.parse(early_claim), printed)
     expect run.threads == ["P1", "C1", "C2", "M1"] and run.operations.size == 40
-    expect not checker.is_linearizable(8, run.history)
+    expect checker.check(8, run.history, :quick) == :violated
     expect run_command(arguments) == CommandResult { stdout: printed }
     expect run_command("{arguments} --seed 2").stdout != printed
   })

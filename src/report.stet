@@ -1,16 +1,20 @@
 // Lays out a finding. All but the schedule is in comments, so the report can be read as a schedule.
 import unicode
+import ./board { Counts }
 import ./finding { Finding }
 import ./history { Entry }
 import ./replay { Cost, Run }
 import ./simulator { Access }
 
-pub fn report(finding: Finding, recorded: Cost, candidates_tried: Int) -> Text {
-  summary = """
+pub fn report(finding: Finding, recorded: Cost, candidates: Counts) -> Text {
+  var summary = """
     Recorded: {recorded}
     Smallest: {finding.run.cost()}
-    Candidates tried: {candidates_tried.with_commas()}
+    Candidates tried: {candidates.tried.with_commas()}
     """
+  if candidates.undecided > 0 {
+    summary.add(", of which {candidates.undecided.with_commas()} couldn't be decided")
+  }
 
   [
     comment(summary),

@@ -2,22 +2,31 @@
 import cores
 import logging
 import tasks
-import ./board { Board, Counterexample }
+import ./board { Board, Counterexample, Counts }
 import ./model { Model }
 import ./moves
 import ./replay { Run }
 
 pub type WorkerCount = Int where 1 <= it <= 256  // This is the most that `cores.each` can start.
 
-pub data Outcome { smallest: Run, candidates_tried: Size }
+pub data Outcome { smallest: Run, candidates: Counts }
 
-locked port Shared = Board { best, best_cost, candidates_tried, take_move, offer, go_idle, is_done }
+locked port Shared = Board {
+  best,
+  best_cost,
+  candidates,
+  count_undecided,
+  take_move,
+  offer,
+  go_idle,
+  is_done,
+}
 
 pub fn shrink(model: Model, take start: Counterexample, worker_count: WorkerCount) -> Outcome {
   changed = tasks.Notify.new()
   with Shared = Board(start, worker_count, changed) {
     cores.each(worker_count, _ => work(model, changed))
-    Outcome { smallest: Shared.best().run, candidates_tried: Shared.candidates_tried() }
+    Outcome { smallest: Shared.best().run, candidates: Shared.candidates() }
   }
 }
 
@@ -37,8 +46,11 @@ fn try_moves(model: Model, base: Counterexample) {
   all_moves = moves.list_moves(base.run)
   while Shared.take_move(base.cost, all_moves.size) is some(at) {
     run = moves.apply(base.run, all_moves[at]).run(model, base.run.threads)
-    if run.cost().is_below(base.cost) and Counterexample.of(model, run) is some(found) {
-      publish(found, at)
+    if not run.cost().is_below(base.cost) { continue }
+    match board.judge(model, run, :quick) {
+      :violated(found) => publish(found, at)
+      :linearizable => {}
+      :undecided => Shared.count_undecided()
     }
   }
 }

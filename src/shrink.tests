@@ -9,7 +9,7 @@ with Log = FakeLog.new()
 fn failing_start(seed: Int, size: Int) -> Counterexample {
   var rng = random.new(seed)
   loop {
-    if Counterexample.of(unguarded, random_run(edit rng, unguarded, size)) is some(start) {
+    if board.judge(unguarded, random_run(edit rng, unguarded, size), :quick) is :violated(start) {
       return start
     }
   }
@@ -34,10 +34,10 @@ test "what's left still fails, and no move makes it smaller" (seed: Int) {
 test "each move of a schedule that can't shrink is tried once, by any number of workers" {
   text = "thread A: enqueue 1\nthread B: enqueue 2\nthread C: dequeue, dequeue\nrun A 1\nrun B 4\nrun A 3"
   run = replay_text(unguarded, text)
-  start = Counterexample.of(unguarded, run) else panic("the enqueue of 2 is lost")
+  :violated(start) = board.judge(unguarded, run, :quick) else panic("the enqueue of 2 is lost")
   worker_count = each(1, 3, 40)
   expect simulate(only: [], () => shrink(unguarded, start, worker_count))
-    == Outcome { smallest: run, candidates_tried: moves.list_moves(run).size }
+    == Outcome { smallest: run, candidates: Counts { tried: moves.list_moves(run).size } }
   expect Log.lines.is_empty()
 }
 

@@ -15,7 +15,7 @@ pub fn find_failure(model: Model, workload: Workload, seed: Int, run_count: Int)
   for index in 0..run_count {
     var rng = random.stream(seed, index)
     run = random_run(edit rng, model, workload)
-    if not checker.is_linearizable(model.capacity, run.history) { return run }
+    if checker.check(model.capacity, run.history, :full) is :violated { return run }
   }
 
   none
