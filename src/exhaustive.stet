@@ -1,9 +1,10 @@
 // Judges a history by trying every sequential order. That's slow if many operations overlap, but
 // it's proved to miss none, so it has the last word on the schedule that's reported.
-import ./history { Answer, Entry, explains, plain_answer }
+import ./history { Answer, Call, Entry, explains, plain_answer }
 
-// The first operation to end whose answer no order explains. In one of the orders that explain all
-// that ended before it, the queue then holds `items`, and a plain one answers `expected`.
+// The culprit is the first operation whose answer no order explains, along with all the answers
+// before it. In an order that does explain those, it finds `items` in the queue, and gets
+// `expected`.
 pub data Violation { culprit: Entry, items: List<Int>, expected: Answer }
 
 // Returns none if some order of `entries` explains them, for a queue that starts with `items`.
@@ -31,18 +32,32 @@ pub fn find_violation(capacity: Int, items: [Int], entries: [Entry]) -> Violatio
     }
 
     if entry.started > due.ended { continue }
-    if entry.answer != plain_answer(capacity, items, entry.call) { continue }
+
+    // Until it ends, an operation might have had any answer. So an order that gives it the wrong
+    // one is still good up to then, and the blame mustn't fall on one that ends sooner.
+    expected = plain_answer(capacity, items, entry.call)
+    if entry.answer != expected and entry.ended <= furthest.culprit.ended { continue }
 
     var rest = copy entries
     rest.remove(at)
-    violation = try find_violation(capacity, items_after(items, entry), rest)
+    later = find_violation(capacity, items_after(items, entry.call, expected), rest)
+    violation = if entry.answer == expected {
+      try later
+    } else if later is some(found) and found.culprit.ended < entry.ended {
+      found
+    } else {
+      Violation { culprit: entry, items: copy items, expected }
+    }
+
     prove every order: List<Entry> {
       if is_permutation(order, entries) and order[0] == entry {
         not explains(capacity, items, order)
       }
     } by {
       rests_match(order, entries, at)
-      prove not explains(capacity, items_after(items, entry), order[1..])
+      prove if entry.answer == expected {
+        not explains(capacity, items_after(items, entry.call, expected), order[1..])
+      }
     }
 
     if violation.culprit.ended >= furthest.culprit.ended { furthest = violation }
@@ -51,9 +66,9 @@ pub fn find_violation(capacity: Int, items: [Int], entries: [Entry]) -> Violatio
   furthest
 }
 
-// `entry` has the answer that a plain queue gives.
-fn items_after(items: [Int], entry: Entry) -> List<Int> {
-  match (entry.call, entry.answer) {
+// `answer` is the one that a plain queue gives.
+fn items_after(items: [Int], call: Call, answer: Answer) -> List<Int> {
+  match (call, answer) {
     (:enqueue(value), :ok) => items + [value]
     (:dequeue, :value(_)) => copy items[1..]
     else => copy items

@@ -33,11 +33,14 @@ fn permutations(entries: [Entry]) -> List<List<Entry>> {
   all
 }
 
-// How many of the entries can be run in this order, before one is out of turn or answered wrongly.
-fn explained_count(capacity: Int, order: [Entry]) -> Int {
-  var queue = Deque<Int>()
-  for at, entry in order {
-    if order[at..].any(later => later.ended < entry.started) { return at }
+fn respects_time(order: [Entry]) -> Bool {
+  every at in 0..order.size { order[at..].all(later => later.ended >= order[at].started) }
+}
+
+// When the first of the answers that this order gets wrong was given, if there's one.
+fn first_wrong_end(capacity: Int, order: [Entry]) -> Int? {
+  var queue = Deque<Int>(), wrong_ends = List<Int>()
+  for entry in order {
     answer: Answer = match entry.call {
       :enqueue(_) if queue.size == capacity => :full
       :enqueue(value) => {
@@ -47,21 +50,17 @@ fn explained_count(capacity: Int, order: [Entry]) -> Int {
       :dequeue => if queue.pop_front() is some(value) { :value(value) } else { :empty }
     }
 
-    if answer != entry.answer { return at }
+    if answer != entry.answer { wrong_ends.push(entry.ended) }
   }
 
-  order.size
+  wrong_ends.min()
 }
 
 test "the verdict and the culprit agree with trying each permutation" (seed: u64) {
   var rng = random.new(seed)
   capacity = rng.between(1, 3)
   entries = doubtful_history(edit rng, capacity, 6)
-
-  // For each order, the earliest end among the entries that it leaves unexplained.
-  stops = permutations(entries).map(order => {
-    order[explained_count(capacity, order)..].map(entry => entry.ended).min()
-  })
+  stops = permutations(entries).filter(respects_time).map(order => first_wrong_end(capacity, order))
 
   violation = find_violation(capacity, [], entries)
   expect (violation is none) == stops.has(none)
@@ -70,6 +69,12 @@ test "the verdict and the culprit agree with trying each permutation" (seed: u64
     expect found.culprit.ended == stops.filter_map(stop => stop).max()
     expect found.expected != found.culprit.answer
   }
+}
+
+test "an enqueue isn't blamed for the room that a faulty dequeue made" {
+  wrong = dequeue(:value(2), 2, 5)
+  expect find_violation(1, [], [enqueue(1, :ok, 0, 1), wrong, enqueue(2, :ok, 3, 4)])
+    == Violation { culprit: wrong, items: [1], expected: :value(1) }
 }
 
 test "of two that end together, the one that can't be explained is blamed" {

@@ -76,7 +76,7 @@ const early_claim_report = """
   #       -> ok
 
   # (!) No sequential order explains main's dequeue -> garbage, at steps 4-7.
-  # In an order that gets as far as any, a plain queue holds [8] and answers 8.
+  # In an order that explains the earlier answers, a plain queue holds [8] and answers 8.
 
   """
 

@@ -80,6 +80,6 @@ fn explanation(finding: Finding) -> Text {
   operation = "{finding.run.threads[culprit.thread]}'s {culprit.call} -> {culprit.answer}"
   """
     (!) No sequential order explains {operation}, at steps {step_numbers(culprit)}.
-    In an order that gets as far as any, a plain queue holds {violation.items} and answers {violation.expected}.
+    In an order that explains the earlier answers, a plain queue holds {violation.items} and answers {violation.expected}.
     """
 }
