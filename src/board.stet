@@ -55,6 +55,8 @@ pub fn Board.best_cost(self) -> Cost { @best_so_far.cost }
 
 pub fn Board.candidates(self) -> Counts { @counts }
 
+pub fn Board.count_tried(edit self) { @counts.tried += 1 }
+
 pub fn Board.count_undecided(edit self) { @counts.undecided += 1 }
 
 // Hands out each of the best's moves once. Returns none when they've run out, or `base` is no
@@ -63,7 +65,6 @@ pub fn Board.take_move(edit self, base: Cost, move_count: Size) -> Size? {
   if base != @best_so_far.cost or @moves_taken >= move_count { return none }
   move = (@first_move + @moves_taken) % move_count
   @moves_taken += 1
-  @counts.tried += 1
   move
 }
 

@@ -57,7 +57,7 @@ const recording = """
 const early_claim_report = """
   # Recorded: 5 operations, 2 preemptions
   # Smallest: 2 operations, 1 preemption
-  # Candidates tried: 21
+  # Candidates tried: 22
 
   thread isr: enqueue 8
   thread main: dequeue

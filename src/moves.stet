@@ -81,6 +81,17 @@ fn add_switch_moves(run: Run, edit moves: List<Move>) {
   }
 }
 
+// If the thread of step `at` is switched out there, the move that lets it run on to the end of an
+// operation first.
+pub fn delay_switch(run: Run, at: Size) -> Move? {
+  if not run.is_preempted_after(at) { return none }
+  later = run.steps[at + 1..]
+  next = later.first_where(step => step.thread == run.steps[at].thread)
+    else panic("a thread that could run has another step")
+  last = later.find_last_where(step => step.operation == next.operation) else panic("`next` is one")
+  :run_on(Span { start: at + 1, end: at + last + 2 })
+}
+
 // Every candidate comes from here.
 pub fn apply(run: Run, move: Move) -> Candidate {
   claim keeps_order(result.operations, run.operations)

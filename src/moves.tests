@@ -20,6 +20,13 @@ expect after(:group_threads(span(0, 12))) == a + b + "run A 8\nrun B 4\n"
 expect after(:run_on(span(5, 8))) == a + b + "run A 6\nrun B 4\nrun A 2\n"
 expect after(:hold_back(span(7, 10))) == a + b + "run A 5\nrun B 4\nrun A 3\n"
 
+test "a switch is delayed to the end of the thread's operation, or of its next one" {
+  run = replay_text(unguarded, a + b + "run A 4\nrun B 1\nrun A 1\nrun B 3\nrun A 3")
+  expect delay_switch(run, 3) == :run_on(span(4, 12))
+  expect delay_switch(run, 4) == :run_on(span(5, 9))
+  expect [0, 8, 11].all(at => delay_switch(run, at) is none)
+}
+
 expect halvings(3) == [span(2, 3), span(0, 2), span(2, 3), span(1, 2), span(0, 1)]
 
 fn is_subsequence(part: [Text], whole: [Text]) -> Bool {

@@ -4,7 +4,7 @@ import logging
 import tasks
 import ./board { Board, Counterexample, Counts }
 import ./model { Model }
-import ./moves
+import ./moves { Move }
 import ./replay { Run }
 
 pub type WorkerCount = Int where 1 <= it <= 256  // This is the most that `cores.each` can start.
@@ -15,6 +15,7 @@ locked port Shared = Board {
   best,
   best_cost,
   candidates,
+  count_tried,
   count_undecided,
   take_move,
   offer,
@@ -41,18 +42,51 @@ fn work(model: Model, changed: tasks.Notify) {
   }
 }
 
-// Returns once `base` has no moves left, or has been replaced.
+// Returns once `base` has no moves left, or has been replaced. Sliding counts as its last move.
 fn try_moves(model: Model, base: Counterexample) {
   all_moves = moves.list_moves(base.run)
-  while Shared.take_move(base.cost, all_moves.size) is some(at) {
-    run = moves.apply(base.run, all_moves[at]).run(model, base.run.threads)
-    if not run.cost().is_below(base.cost) { continue }
-    match board.judge(model, run, :quick) {
-      :violated(found) => publish(found, at)
-      :linearizable => {}
-      :undecided => Shared.count_undecided()
+  while Shared.take_move(base.cost, all_moves.size + 1) is some(at) {
+    found = if all_moves.get(at) is some(move) {
+      attempt(model, base, move)
+    } else {
+      slide_switches(model, base)
+    }
+
+    if found is some(failing) { publish(failing, at) }
+  }
+}
+
+// Returns the move's candidate if it still fails, and is no larger.
+fn attempt(model: Model, base: Counterexample, move: Move) -> Counterexample? {
+  Shared.count_tried()
+  run = moves.apply(base.run, move).run(model, base.run.threads)
+  if base.cost.is_below(run.cost()) { return none }
+
+  match board.judge(model, run, :quick) {
+    :violated(found) => found
+    :linearizable => none
+    :undecided => {
+      Shared.count_undecided()
+      none
     }
   }
+}
+
+// Delays each switch in turn, an operation at a time, for as long as the run still fails. One
+// delay seldom saves a preemption, but together they can leave the later bursts with nothing to do.
+// The runs along the way are no smaller, so they're kept from the other workers.
+fn slide_switches(model: Model, base: Counterexample) -> Counterexample {
+  var latest = copy base, at = 0
+  while at < latest.run.steps.size {
+    if moves.delay_switch(latest.run, at) is some(move) {
+      if Shared.best_cost() != base.cost { break }
+      if attempt(model, latest, move) is some(found) { latest = found }
+    }
+
+    at += 1
+  }
+
+  latest
 }
 
 // The line is logged in the same step as the replacement, so the log has them in their true order.

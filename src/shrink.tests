@@ -1,6 +1,7 @@
 import random
 import system { FakeLog }
 import ./exhaustive
+import ./model { End }
 import ./replay { Cost, replay }
 import ./samples { random_run, replay_text, unguarded }
 
@@ -36,9 +37,42 @@ test "each move of a schedule that can't shrink is tried once, by any number of 
   run = replay_text(unguarded, text)
   :violated(start) = board.judge(unguarded, run, :quick) else panic("the enqueue of 2 is lost")
   worker_count = each(1, 3, 40)
+  tried = moves.list_moves(run).size + 1  // Its one switch is also slid, once.
   expect simulate(only: [], () => shrink(unguarded, start, worker_count))
-    == Outcome { smallest: run, candidates: Counts { tried: moves.list_moves(run).size } }
+    == Outcome { smallest: run, candidates: Counts { tried } }
   expect Log.lines.is_empty()
+}
+
+// The dequeue of D stalls until the head has wrapped around. Meanwhile P and C take turns more
+// often than the queue's capacity requires.
+test "sliding the switches later leaves fewer of them" {
+  model = Model {
+    capacity: 4,
+    enqueue: End { sync: :lock },
+    dequeue: End { sync: :cas },
+    counters_wrap_at: 8,
+  }
+
+  text = """
+    thread P: enqueue 1, enqueue 2, enqueue 3, enqueue 4, enqueue 5, enqueue 6, enqueue 7, enqueue 8
+    thread C: dequeue, dequeue, dequeue, dequeue, dequeue, dequeue, dequeue, dequeue
+    thread D: dequeue
+    run P 18
+    run D 3
+    run C 8
+    run P 18
+    run C 12
+    run P 12
+    run C 12
+    run D 1
+    """
+  :violated(start) = board.judge(model, replay_text(model, text), :quick) else panic("D gets 1 too")
+  expect start.cost == Cost { operations: 17, preemptions: 5 }
+  expect slide_from(model, start).cost == Cost { operations: 17, preemptions: 3 }
+}
+
+fn slide_from(model: Model, start: Counterexample) -> Counterexample {
+  with Shared = Board(start, 1, tasks.Notify.new()) { slide_switches(model, start) }
 }
 
 fn logged_costs() -> List<(Int, Int)> {
