@@ -57,7 +57,7 @@ const recording = """
 const early_claim_report = """
   # Recorded: 5 operations, 2 preemptions
   # Smallest: 2 operations, 1 preemption
-  # Candidates tried: 22
+  # Candidates tried: 20
 
   thread isr: enqueue 8
   thread main: dequeue
@@ -85,7 +85,7 @@ test "shrink reports the schedule, its history, the culprit and the count" with 
     write_file("recorded", recording)
     expect run_command("shrink early-claim.json recorded --workers 1") == CommandResult {
       stdout: early_claim_report,
-      stderr: "info: improved operations=4 preemptions=1\ninfo: improved operations=2 preemptions=1\n",
+      stderr: "info: improved operations=2 preemptions=1\n",
     }
   })
 }

@@ -9,24 +9,38 @@ pub data Span { start: Size, end: Size }
 pub type Move =
   | drop_thread(Size)
   | drop_operations(Span)
-  | drop_values(Span)    // Also drops whatever else enqueued or dequeued their values.
+  | drop_pair(Size, Size)
+  | keep_operations(Span)  // Drops all the others.
+  | drop_values(Span)  // Also drops whatever else enqueued or dequeued their values.
   | group_threads(Span)  // No thread is switched out until it has taken all its steps in the span.
-  | run_on(Span)         // The thread of the step before the span goes first in it.
-  | hold_back(Span)      // The thread of the span's first step goes last in it.
+  | run_on(Span)  // The thread of the step before the span goes first in it.
+  | hold_back(Span)  // The thread of the span's first step goes last in it.
+
+// These keep the number of moves in proportion to the size of a long run.
+const max_kept_spans = 1024
+const max_thorough_operations = 64
 
 // Lists the moves to try, with those that would gain the most first.
 pub fn list_moves(run: Run) -> List<Move> {
   var moves = List<Move>()
-  for thread in Set.of(run.operations.map(operation => operation.thread)) {
-    moves.push(:drop_thread(thread))
-  }
+  spans = halvings(run.history.size)
 
-  for span in halvings(run.history.size) {
+  // A long recording often shows its fault many times over, and the shortest showing is the best.
+  for span in reverse spans.first_items(max_kept_spans) { moves.push(:keep_operations(span)) }
+  for span in spans {
     moves.push(:drop_operations(span))
     moves.push(:drop_values(span))
   }
 
+  for thread in Set.of(run.operations.map(operation => operation.thread)) {
+    moves.push(:drop_thread(thread))
+  }
+
   add_switch_moves(run, edit moves)
+  if run.history.size <= max_thorough_operations {
+    add_thorough_moves(run.history.size, edit moves)
+  }
+
   moves
 }
 
@@ -92,6 +106,16 @@ pub fn delay_switch(run: Run, at: Size) -> Move? {
   :run_on(Span { start: at + 1, end: at + last + 2 })
 }
 
+// Some operations can only go together, such as those of one lap around the ring.
+fn add_thorough_moves(size: Size, edit moves: List<Move>) {
+  for last in 0..size {
+    for first in 0..last {
+      moves.push(:drop_values(Span { start: first, end: last + 1 }))
+      moves.push(:drop_pair(first, last))
+    }
+  }
+}
+
 // Every candidate comes from here.
 pub fn apply(run: Run, move: Move) -> Candidate {
   claim keeps_order(result.operations, run.operations)
@@ -99,6 +123,8 @@ pub fn apply(run: Run, move: Move) -> Candidate {
   match move {
     :drop_thread(thread) => drop_where(run, at => run.history[at].thread == thread)
     :drop_operations(span) => drop_where(run, at => span.start <= at < span.end)
+    :drop_pair(first, second) => drop_where(run, at => at == first or at == second)
+    :keep_operations(span) => drop_where(run, at => not (span.start <= at < span.end))
     :drop_values(span) => {
       values = Set.of(run.history[span.start..span.end].filter_map(entry => entry.moved_value()))
       drop_where(run, at => {

@@ -15,6 +15,11 @@ fn span(start: Size, end: Size) -> Span { Span { start, end } }
 
 expect after(:drop_thread(1)) == a + "run A 8\n"
 expect after(:drop_operations(span(2, 3))) == "thread A: enqueue 1\n" + b + "run A 4\nrun B 4\n"
+expect after(:drop_pair(0, 2)) == b + "run B 2\n"
+
+expect after(:keep_operations(span(1, 3)))
+  == "thread A: enqueue 2\n" + b + "run A 1\nrun B 2\nrun A 3\n"
+
 expect after(:drop_values(span(1, 2))) == "thread A: enqueue 2\nrun A 4\n"
 expect after(:group_threads(span(0, 12))) == a + b + "run A 8\nrun B 4\n"
 expect after(:run_on(span(5, 8))) == a + b + "run A 6\nrun B 4\nrun A 2\n"

@@ -4,6 +4,7 @@ import ./exhaustive
 import ./model { End }
 import ./replay { Cost, replay }
 import ./samples { random_run, replay_text, unguarded }
+import ./stress
 
 with Log = FakeLog.new()
 
@@ -73,6 +74,15 @@ test "sliding the switches later leaves fewer of them" {
 
 fn slide_from(model: Model, start: Counterexample) -> Counterexample {
   with Shared = Board(start, 1, tasks.Notify.new()) { slide_switches(model, start) }
+}
+
+// This design can also overfill the queue, but that takes 65 operations to show.
+test "of the ways in which a long recording fails, a short one is kept" {
+  model = Model { capacity: 64, enqueue: End { sync: :plain }, dequeue: End { sync: :lock } }
+  workload = stress.Workload { producers: 2, consumers: 2, mixed: 0, operations: 250 }
+  run = stress.find_failure(model, workload, each(0..3), 100) else panic("this design is faulty")
+  :violated(start) = board.judge(model, run, :full) else panic("stress found it to fail")
+  expect shrink(model, start, 1).smallest.cost().operations <= 4
 }
 
 fn logged_costs() -> List<(Int, Int)> {
