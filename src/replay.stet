@@ -38,11 +38,19 @@ pub fn Run.is_preempted_after(self, at: Size) -> Bool {
   step.could_continue and @steps.get(at + 1) is some(next) and next.thread != step.thread
 }
 
+// A switch away from a thread that could still have run.
+pub spec fn is_preemption(steps: [Step], at: Int) -> Bool {
+  0 <= at < steps.size - 1 and steps[at].thread != steps[at + 1].thread and steps[at].could_continue
+}
+
 pub fn Run.cost(self) -> Cost {
   claim result.operations == @operations.size
+  claim result.preemptions == range_list(0, @steps.size).count(at => is_preemption(@steps, at))
 
   var preemptions = 0
   for at in 0..@steps.size {
+    invariant preemptions == range_list(0, at).count(done => is_preemption(@steps, done))
+
     if @is_preempted_after(at) { preemptions += 1 }
   }
 

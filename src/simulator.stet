@@ -69,6 +69,9 @@ pub fn Simulator.can_run(self, thread: Size) -> Bool {
 
 pub fn Simulator.step(edit self, thread: Size) {
   require @can_run(thread)
+  claim @steps.last() is some(step)
+    and step.thread == thread
+    and step.could_continue == @can_run(thread)
 
   operation = @threads[thread].operations[0]
   call = @calls[operation]
