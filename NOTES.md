@@ -17,3 +17,16 @@
 3. A preemption is a switch away from a thread that could still have run, and nothing else is.
 4. Every candidate keeps each thread's operations in their original order.
 5. The search ends, and only when every move has been tried on the schedule that it reports.
+
+## Other rules
+- An operation starts at its first step and ends at its last, so waiting for a lock isn't part of it.
+- A thread can't run once it has finished, or while its next step takes a lock that's held. So a
+  switch between two of a thread's operations is a preemption too, unless the second has to wait.
+- The blame goes to the first operation to end whose answer can't be explained along with those
+  before it. Operations still under way at that point may be given any answer.
+- The shrunk schedule may fail in a different way from the recorded one. Any history that isn't
+  linearizable counts.
+- An operation is never moved to another thread, even if that would save a preemption.
+- A dequeue from a slot that was never written gets `garbage`, which no order explains.
+- A candidate that the checker can't decide is never taken as the best. `stress` passes over a run
+  that it can't decide.
