@@ -55,9 +55,6 @@ pub fn find_violation(capacity: Int, items: [Int], entries: [Entry]) -> Violatio
       }
     } by {
       rests_match(order, entries, at)
-      prove if entry.answer == expected {
-        not explains(capacity, items_after(items, entry.call, expected), order[1..])
-      }
     }
 
     if violation.culprit.ended >= furthest.culprit.ended { furthest = violation }

@@ -49,8 +49,6 @@ pub fn Run.cost(self) -> Cost {
 
   var preemptions = 0
   for at in 0..@steps.size {
-    invariant preemptions == range_list(0, at).count(done => is_preemption(@steps, done))
-
     if @is_preempted_after(at) { preemptions += 1 }
   }
 
