@@ -64,5 +64,5 @@ pub fn Candidate.run(self, model: Model, threads: [Text]) -> Run {
     }
   }
 
-  Run(threads, @operations, simulator)
+  Run(threads, simulator)
 }

@@ -26,10 +26,15 @@ pub type Run {
   pub readonly history: List<Entry>,
 }
 
-// Finishes a simulation of these operations.
-pub fn Run.new(threads: [Text], operations: [Operation], take simulator: Simulator) -> Run {
+// Finishes a simulation, whose threads have these names.
+pub fn Run.new(threads: [Text], take simulator: Simulator) -> Run {
   simulator.finish()
-  Run { threads, operations, steps: simulator.steps, history: simulator.history }
+  Run {
+    threads,
+    operations: simulator.operations,
+    steps: simulator.steps,
+    history: simulator.history,
+  }
 }
 
 // Whether the step at this position is the last before a preemption.
@@ -94,5 +99,5 @@ pub fn replay(model: Model, schedule: Schedule) -> Run {
     }
   }
 
-  Run(schedule.threads, schedule.operations, simulator)
+  Run(schedule.threads, simulator)
 }

@@ -32,5 +32,5 @@ pub fn random_run(edit rng: random.Rng, model: Model, size: Int) -> Run {
     if simulator.can_run(thread) { simulator.step(thread) }
   }
 
-  Run(["A", "B", "C"], operations, simulator)
+  Run(["A", "B", "C"], simulator)
 }

@@ -36,12 +36,16 @@ type Thread {
 // The shared memory of one end of the queue.
 type EndState { count: Size = 0, is_locked: Bool = false }
 
+type Memory {
+  ends: [EndState; 2] = [EndState {}, EndState {}],  // By Counter.
+  slots: Map<Int, Int> = Map(),                      // Only those that have been written.
+}
+
 pub type Simulator {
   model: Model,
-  calls: List<Call>,
+  pub readonly operations: List<Operation>,
   threads: List<Thread>,
-  ends: [EndState; 2],           // By Counter.
-  slots: Map<Int, Int> = Map(),  // Only those that have been written.
+  memory: Memory = Memory {},
   pub readonly steps: List<Step> = [],
   pub readonly history: List<Entry> = [],  // In the order in which the operations ended.
 }
@@ -49,22 +53,21 @@ pub type Simulator {
 pub fn Simulator.new(model: Model, thread_count: Size, operations: [Operation]) -> Simulator {
   var threads = List.filled(thread_count, Thread {})
   for at, operation in operations { threads[operation.thread].operations.push_back(at) }
-  Simulator {
-    model,
-    calls: operations.map(operation => operation.call),
-    threads,
-    ends: [EndState {}, EndState {}],
-  }
+  Simulator { model, operations, threads }
 }
 
 // The operation that the thread's next step belongs to, or none if it has finished them all.
 pub fn Simulator.next_operation(self, thread: Size) -> Size? { @threads[thread].operations.first() }
 
-// A thread can run unless it has finished, or its next step takes a lock that's held.
 pub fn Simulator.can_run(self, thread: Size) -> Bool {
-  operation = @next_operation(thread) else return false
-  is_locked = @ends[Int(own_counter(@calls[operation]))].is_locked
-  not (@threads[thread].phase is :begin and is_locked)
+  @threads[thread].can_run(@operations, @memory)
+}
+
+// A thread can run unless it has finished, or its next step takes a lock that's held.
+fn Thread.can_run(self, operations: [Operation], memory: Memory) -> Bool {
+  next = @operations.first() else return false
+  is_locked = memory.ends[Int(own_counter(operations[next].call))].is_locked
+  not (@phase is :begin and is_locked)
 }
 
 pub fn Simulator.step(edit self, thread: Size) {
@@ -73,12 +76,12 @@ pub fn Simulator.step(edit self, thread: Size) {
     and step.thread == thread
     and step.could_continue == @can_run(thread)
 
-  operation = @threads[thread].operations[0]
-  call = @calls[operation]
-  if @threads[thread].phase is :begin { @threads[thread].started = @steps.size }
-
-  (access, next) = @perform(thread, call)
   edit state = @threads[thread]
+  operation = state.operations[0]
+  call = @operations[operation].call
+  if state.phase is :begin { state.started = @steps.size }
+
+  (access, next) = @memory.perform(@model, edit state, call)
   match next {
     :go_to(phase) => state.phase = phase
     :finish(answer) => {
@@ -88,14 +91,15 @@ pub fn Simulator.step(edit self, thread: Size) {
     }
   }
 
-  @steps.push(Step { thread, operation, access, could_continue: @can_run(thread) })
+  could_continue = state.can_run(@operations, @memory)
+  @steps.push(Step { thread, operation, access, could_continue })
 }
 
 // Runs what's left with no preemption: the latest thread for as long as it can run, and then the
 // next that can. There's no deadlock, since an operation takes at most one lock.
 pub fn Simulator.finish(edit self) {
   var thread = @steps.last()?.thread else 0
-  while @history.size < @calls.size {
+  while @history.size < @operations.size {
     while not @can_run(thread) { thread = (thread + 1) % @threads.size }
     @step(thread)
   }
@@ -108,10 +112,9 @@ fn own_counter(call: Call) -> Counter {
 }
 
 // The queue's algorithm. Makes the thread's next access, and returns it with what follows.
-fn Simulator.perform(edit self, thread: Size, call: Call) -> (Access, Next) {
+fn Memory.perform(edit self, model: Model, edit state: Thread, call: Call) -> (Access, Next) {
   own = own_counter(call)
-  end = if call is :dequeue { @model.dequeue } else { @model.enqueue }
-  edit state = @threads[thread]
+  end = if call is :dequeue { model.dequeue } else { model.enqueue }
 
   match state.phase {
     :begin if end.sync is :lock => {
@@ -126,7 +129,7 @@ fn Simulator.perform(edit self, thread: Size, call: Call) -> (Access, Next) {
       other: Counter = if own is :head { :tail } else { :head }
       count = @ends[Int(other)].count
       next: Next = match call {
-        :enqueue(_) if @model.looks_full(count, state.count) => give(end, :full)
+        :enqueue(_) if model.looks_full(count, state.count) => give(end, :full)
         :dequeue if count == state.count => give(end, :empty)
         else => :go_to(if end.order is :slot_first { :use_slot } else { :advance })
       }
@@ -134,7 +137,7 @@ fn Simulator.perform(edit self, thread: Size, call: Call) -> (Access, Next) {
       (:loaded(other, count), next)
     }
     :use_slot => {
-      slot = state.count % @model.capacity
+      slot = state.count % model.capacity
       access: Access = if call is :enqueue(value) {
         @slots[slot] = value
         state.slot_answer = :ok
@@ -154,7 +157,7 @@ fn Simulator.perform(edit self, thread: Size, call: Call) -> (Access, Next) {
         return (:swap_failed(own, state.count), :go_to(:load_own))
       }
 
-      to = @model.next_count(state.count)
+      to = model.next_count(state.count)
       @ends[Int(own)].count = to
       (
         if end.sync is :cas { :swapped(own, state.count, to) } else { :stored(own, to) },

@@ -53,5 +53,5 @@ fn random_run(edit rng: random.Rng, model: Model, workload: Workload) -> Run {
     simulator.step(thread)
   }
 
-  Run(threads, operations, simulator)
+  Run(threads, simulator)
 }
