@@ -2,7 +2,7 @@
 import ./history { Entry }
 import ./model { Model }
 import ./schedule { Burst, Schedule }
-import ./simulator { Operation, Simulator, Step }
+import ./simulator { Operation, Simulator, Step, calls_listed, calls_made }
 
 // The size of a schedule.
 pub data Cost { operations: Size, preemptions: Size }
@@ -25,9 +25,16 @@ pub type Run {
   pub readonly steps: List<Step>,
   pub readonly history: List<Entry>,
 }
+  // The history is just the operations, and has each thread's in the order of their list.
+  claim @history.size == @operations.size
+  claim every thread: Size {
+    calls_made(@history, thread) == calls_listed(@operations, thread)
+  }
 
 // Finishes a simulation, whose threads have these names.
 pub fn Run.new(threads: [Text], take simulator: Simulator) -> Run {
+  claim result.threads == threads and result.operations == old simulator.operations
+
   simulator.finish()
   Run {
     threads,
@@ -80,6 +87,10 @@ pub data Mismatch { step_number: Int, thread: Text, obstacle: Obstacle }
 
 // Takes exactly the schedule's steps, and then finishes any operations that are left.
 pub fn replay(model: Model, schedule: Schedule) -> Run {
+  claim if succeeds {
+    result.threads == schedule.threads and result.operations == schedule.operations
+  }
+
   var simulator = Simulator(model, schedule.threads.size, schedule.operations)
   for burst in schedule.bursts {
     for _ in 0..burst.steps {

@@ -49,10 +49,51 @@ pub type Simulator {
   pub readonly steps: List<Step> = [],
   pub readonly history: List<Entry> = [],  // In the order in which the operations ended.
 }
+  claim every operation in @operations { operation.thread < @threads.size }
+  claim every entry in @history { entry.thread < @threads.size }
+  claim every state in @threads {
+    every at in state.operations.items() { at < @operations.size }
+  }
+
+  // The calls that a thread has made, and then those that it has left, are the ones on its list.
+  claim every thread, state in @threads {
+    calls_made(@history, thread) + calls_at(@operations, state.operations.items())
+      == calls_listed(@operations, thread)
+  }
+
+  claim @history.size + @threads.sum(state => state.operations.size) == @operations.size
+
+pub spec fn calls_listed(operations: [Operation], thread: Int) -> [Call] {
+  operations.filter(operation => operation.thread == thread).map(operation => operation.call)
+}
+
+pub spec fn calls_made(history: [Entry], thread: Int) -> [Call] {
+  history.filter(entry => entry.thread == thread).map(entry => entry.call)
+}
+
+spec fn calls_at(operations: [Operation], positions: [Size]) -> [Call] {
+  positions.map(at => operations.get(at)?.call else :dequeue)
+}
 
 pub fn Simulator.new(model: Model, thread_count: Size, operations: [Operation]) -> Simulator {
+  claim result.operations == operations and result.steps.is_empty()
+
   var threads = List.filled(thread_count, Thread {})
-  for at, operation in operations { threads[operation.thread].operations.push_back(at) }
+  for at, operation in operations {
+    invariant threads.size == thread_count
+    invariant every earlier in operations[..at] { earlier.thread < thread_count }
+    invariant threads.sum(state => state.operations.size) == at
+    invariant every state in threads {
+      every position in state.operations.items() { position < at }
+    }
+
+    invariant every thread, state in threads {
+      calls_at(operations, state.operations.items()) == calls_listed(operations[..at], thread)
+    }
+
+    threads[operation.thread].operations.push_back(at)
+  }
+
   Simulator { model, operations, threads }
 }
 
@@ -72,6 +113,7 @@ fn Thread.can_run(self, operations: [Operation], memory: Memory) -> Bool {
 
 pub fn Simulator.step(edit self, thread: Size) {
   require @can_run(thread)
+  claim @operations == old @operations
   claim @steps.last() is some(step)
     and step.thread == thread
     and step.could_continue == @can_run(thread)
@@ -98,6 +140,12 @@ pub fn Simulator.step(edit self, thread: Size) {
 // Runs what's left with no preemption: the latest thread for as long as it can run, and then the
 // next that can. There's no deadlock, since an operation takes at most one lock.
 pub fn Simulator.finish(edit self) {
+  claim @operations == old @operations
+  claim @history.size == @operations.size
+  claim every thread: Size {
+    calls_made(@history, thread) == calls_listed(@operations, thread)
+  }
+
   var thread = @steps.last()?.thread else 0
   while @history.size < @operations.size {
     while not @can_run(thread) { thread = (thread + 1) % @threads.size }
@@ -113,6 +161,8 @@ fn own_counter(call: Call) -> Counter {
 
 // The queue's algorithm. Makes the thread's next access, and returns it with what follows.
 fn Memory.perform(edit self, model: Model, edit state: Thread, call: Call) -> (Access, Next) {
+  claim identical(state.operations, old state.operations)
+
   own = own_counter(call)
   end = if call is :dequeue { model.dequeue } else { model.enqueue }
 
