@@ -2,7 +2,7 @@
 import ./history { Entry }
 import ./model { Model }
 import ./schedule { Burst, Schedule }
-import ./simulator { Operation, Simulator, Step, calls_listed, calls_made }
+import ./simulator { Operation, Simulator, Step, calls_listed, calls_made, could_have_continued }
 
 // The size of a schedule.
 pub data Cost { operations: Size, preemptions: Size }
@@ -31,6 +31,8 @@ pub type Run {
     calls_made(@history, thread) == calls_listed(@operations, thread)
   }
 
+  claim every at, step in @steps { step.could_continue == could_have_continued(@steps, at) }
+
 // Finishes a simulation, whose threads have these names.
 pub fn Run.new(threads: [Text], take simulator: Simulator) -> Run {
   claim result.threads == threads and result.operations == old simulator.operations
@@ -52,7 +54,9 @@ pub fn Run.is_preempted_after(self, at: Size) -> Bool {
 
 // A switch away from a thread that could still have run.
 pub spec fn is_preemption(steps: [Step], at: Int) -> Bool {
-  0 <= at < steps.size - 1 and steps[at].thread != steps[at + 1].thread and steps[at].could_continue
+  0 <= at < steps.size - 1
+    and steps[at].thread != steps[at + 1].thread
+    and could_have_continued(steps, at)
 }
 
 pub fn Run.cost(self) -> Cost {

@@ -52,14 +52,15 @@ test "operations count for more than preemptions, and equals aren't below each o
 // Works from what the steps did, and not from what the simulator says about who could run.
 fn could_have_run(run: Run, thread: Size, at: Size) -> Bool {
   next = run.steps[at..].first_where(step => step.thread == thread) else return false
-  if next.access is not :locked { return true }
+  if next.access is not :locked(_) { return true }
 
   is_dequeue = run.operations[next.operation].call is :dequeue
   same_end = run.steps[..at].filter(step => {
     (run.operations[step.operation].call is :dequeue) == is_dequeue
   })
 
-  same_end.count(step => step.access is :locked) == same_end.count(step => step.access is :unlocked)
+  same_end.count(step => step.access is :locked(_))
+    == same_end.count(step => step.access is :unlocked(_))
 }
 
 test "preemptions are the switches away from a thread that could have run" (

@@ -63,8 +63,8 @@ fn step_numbers(entry: Entry) -> Text { "{entry.started + 1}-{entry.ended + 1}" 
 
 fn describe(access: Access) -> Text {
   match access {
-    :locked => "lock"
-    :unlocked => "unlock"
+    :locked(_) => "lock"
+    :unlocked(_) => "unlock"
     :loaded(counter, count) => "load {counter.name}: {count}"
     :stored(counter, count) => "store {counter.name} = {count}"
     :swapped(counter, from, to) => "cas {counter.name} {from} to {to}"

@@ -9,8 +9,8 @@ pub type Counter = head | tail
 
 // What a step did.
 pub type Access =
-  | locked
-  | unlocked
+  | locked(Counter)  // The lock for this counter's end of the queue.
+  | unlocked(Counter)
   | loaded(Counter, Size)
   | stored(Counter, Size)
   | swapped(Counter, from: Size, to: Size)
@@ -62,6 +62,59 @@ pub type Simulator {
   }
 
   claim @history.size + @threads.sum(state => state.operations.size) == @operations.size
+
+  claim every step in @steps { step.thread < @threads.size }
+  claim @memory.ends[0].is_locked == is_held(@steps, :head)
+  claim @memory.ends[1].is_locked == is_held(@steps, :tail)
+  claim if @memory.ends[0].is_locked { @model.dequeue.sync is :lock }
+  claim if @memory.ends[1].is_locked { @model.enqueue.sync is :lock }
+
+  // No step takes a lock that's held.
+  claim every at, step in @steps { not must_wait(@steps[..at], step) }
+
+  // Until a thread takes its next step, what's known of that step comes from the thread's state.
+  claim every at, step in @steps {
+    step.could_continue
+      == if next_step(@steps, at) is some(next) {
+        not must_wait(@steps[..=at], next)
+      } else {
+        @threads[step.thread].could_follow(@steps[..=at], @model, @operations)
+      }
+  }
+
+// Whether the latest of these steps to take or release the lock took it.
+pub spec fn is_held(steps: [Step], lock: Counter) -> Bool {
+  last = steps.last() else return false
+  if last.access == :locked(lock) { return true }
+  last.access != :unlocked(lock) and is_held(steps[..steps.size - 1], lock)
+}
+
+// Whether `step` takes a lock that's held after the steps that are `done`.
+pub spec fn must_wait(done: [Step], step: Step) -> Bool {
+  step.access is :locked(lock) and is_held(done, lock)
+}
+
+// The next step of the thread that took step `at`.
+pub spec fn next_step(steps: [Step], at: Int) -> Step? {
+  if not (0 <= at < steps.size - 1) { return none }
+  last = steps[steps.size - 1]
+  if next_step(steps[..steps.size - 1], at) is some(next) { return next }
+  if last.thread == steps[at].thread { last } else { none }
+}
+
+// Whether the thread that took step `at` could have run again straight after it: it had another
+// step to take, and that step didn't have to wait. This goes only by what the steps did.
+pub spec fn could_have_continued(steps: [Step], at: Int) -> Bool {
+  0 <= at < steps.size and next_step(steps, at) is some(next) and not must_wait(steps[..=at], next)
+}
+
+// Whether the thread has a step left that could follow those that are `done`.
+spec fn Thread.could_follow(self, done: [Step], model: Model, operations: [Operation]) -> Bool {
+  at = @operations.items().first() else return false
+  next = operations.get(at) else return false
+  takes_lock = @phase is :begin and own_end(model, next.call).sync is :lock
+  not (takes_lock and is_held(done, own_counter(next.call)))
+}
 
 pub spec fn calls_listed(operations: [Operation], thread: Int) -> [Call] {
   operations.filter(operation => operation.thread == thread).map(operation => operation.call)
@@ -135,6 +188,33 @@ pub fn Simulator.step(edit self, thread: Size) {
 
   could_continue = state.can_run(@operations, @memory)
   @steps.push(Step { thread, operation, access, could_continue })
+
+  spec before = old @steps
+  spec taken = @steps[before.size]
+  prove @steps[..before.size] == before
+  prove every at in 0..before.size { @steps[..=at] == before[..=at] }
+  prove every at in 0..before.size {
+    if next_step(before, at) is some(known) { next_step(@steps, at) == known }
+  }
+
+  prove every at in 0..before.size {
+    if next_step(before, at) is none and before[at].thread != thread {
+      next_step(@steps, at) is none
+    }
+  }
+
+  prove every at in 0..before.size {
+    if next_step(before, at) is none and before[at].thread == thread {
+      next_step(@steps, at) == taken
+    }
+  }
+
+  prove every at in 0..before.size {
+    (old @threads)[thread].could_follow(before[..=at], @model, @operations)
+      == not must_wait(before[..=at], taken)
+  }
+
+  prove could_continue == @threads[thread].could_follow(@steps, @model, @operations)
 }
 
 // Runs what's left with no preemption: the latest thread for as long as it can run, and then the
@@ -142,6 +222,7 @@ pub fn Simulator.step(edit self, thread: Size) {
 pub fn Simulator.finish(edit self) {
   claim @operations == old @operations
   claim @history.size == @operations.size
+  claim every at, step in @steps { step.could_continue == could_have_continued(@steps, at) }
   claim every thread: Size {
     calls_made(@history, thread) == calls_listed(@operations, thread)
   }
@@ -159,17 +240,21 @@ fn own_counter(call: Call) -> Counter {
   if call is :dequeue { :head } else { :tail }
 }
 
+fn own_end(model: Model, call: Call) -> End {
+  if call is :dequeue { model.dequeue } else { model.enqueue }
+}
+
 // The queue's algorithm. Makes the thread's next access, and returns it with what follows.
 fn Memory.perform(edit self, model: Model, edit state: Thread, call: Call) -> (Access, Next) {
   claim identical(state.operations, old state.operations)
 
   own = own_counter(call)
-  end = if call is :dequeue { model.dequeue } else { model.enqueue }
+  end = own_end(model, call)
 
   match state.phase {
     :begin if end.sync is :lock => {
       @ends[Int(own)].is_locked = true
-      (:locked, :go_to(:load_own))
+      (:locked(own), :go_to(:load_own))
     }
     :begin | :load_own => {
       state.count = @ends[Int(own)].count
@@ -216,7 +301,7 @@ fn Memory.perform(edit self, model: Model, edit state: Thread, call: Call) -> (A
     }
     :unlock(answer) => {
       @ends[Int(own)].is_locked = false
-      (:unlocked, :finish(answer))
+      (:unlocked(own), :finish(answer))
     }
   }
 }
