@@ -2,7 +2,10 @@
 import ./history { Entry }
 import ./model { Model }
 import ./schedule { Burst, Schedule }
-import ./simulator { Operation, Simulator, Step, calls_listed, calls_made, could_have_continued }
+import ./simulator {
+  Operation, Simulator, Step, calls_listed, calls_made, could_have_continued, is_one_call_at_a_time,
+  is_timed_right,
+}
 
 // The size of a schedule.
 pub data Cost { operations: Size, preemptions: Size }
@@ -31,6 +34,8 @@ pub type Run {
     calls_made(@history, thread) == calls_listed(@operations, thread)
   }
 
+  claim is_one_call_at_a_time(@history)
+  claim every entry in @history { is_timed_right(entry, @steps, @operations) }
   claim every at, step in @steps { step.could_continue == could_have_continued(@steps, at) }
 
 // Finishes a simulation, whose threads have these names.

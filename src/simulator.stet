@@ -1,4 +1,6 @@
 // Runs threads against the modeled queue, a step at a time. A step is one access to shared memory.
+part proofs/simulator
+
 import ./history { Answer, Call, Entry }
 import ./model { End, Model }
 
@@ -49,10 +51,20 @@ pub type Simulator {
   pub readonly steps: List<Step> = [],
   pub readonly history: List<Entry> = [],  // In the order in which the operations ended.
 }
+  // These tie the simulator's private state to its steps and its history.
   claim every operation in @operations { operation.thread < @threads.size }
-  claim every entry in @history { entry.thread < @threads.size }
-  claim every state in @threads {
-    every at in state.operations.items() { at < @operations.size }
+  claim every thread, state in @threads { state.is_in_step(thread, @operations, @steps) }
+  claim @history.size + @threads.sum(state => state.operations.size) == @operations.size
+  claim @memory.ends[0].matches(@model.dequeue, is_held(@steps, :head))
+  claim @memory.ends[1].matches(@model.enqueue, is_held(@steps, :tail))
+  claim every at, step in @steps {
+    @operations.get(step.operation)?.thread == step.thread
+      and @threads.get(step.thread) is some(state)
+      and state.has_taken(step, at)
+  }
+
+  claim every entry in @history {
+    @threads.get(entry.thread) is some(state) and state.has_ended(entry, @steps)
   }
 
   // The calls that a thread has made, and then those that it has left, are the ones on its list.
@@ -61,13 +73,8 @@ pub type Simulator {
       == calls_listed(@operations, thread)
   }
 
-  claim @history.size + @threads.sum(state => state.operations.size) == @operations.size
-
-  claim every step in @steps { step.thread < @threads.size }
-  claim @memory.ends[0].is_locked == is_held(@steps, :head)
-  claim @memory.ends[1].is_locked == is_held(@steps, :tail)
-  claim if @memory.ends[0].is_locked { @model.dequeue.sync is :lock }
-  claim if @memory.ends[1].is_locked { @model.enqueue.sync is :lock }
+  claim every entry in @history { is_timed_right(entry, @steps, @operations) }
+  claim is_one_call_at_a_time(@history)
 
   // No step takes a lock that's held.
   claim every at, step in @steps { not must_wait(@steps[..at], step) }
@@ -82,58 +89,20 @@ pub type Simulator {
       }
   }
 
-// Whether the latest of these steps to take or release the lock took it.
-pub spec fn is_held(steps: [Step], lock: Counter) -> Bool {
-  last = steps.last() else return false
-  if last.access == :locked(lock) { return true }
-  last.access != :unlocked(lock) and is_held(steps[..steps.size - 1], lock)
-}
-
-// Whether `step` takes a lock that's held after the steps that are `done`.
-pub spec fn must_wait(done: [Step], step: Step) -> Bool {
-  step.access is :locked(lock) and is_held(done, lock)
-}
-
-// The next step of the thread that took step `at`.
-pub spec fn next_step(steps: [Step], at: Int) -> Step? {
-  if not (0 <= at < steps.size - 1) { return none }
-  last = steps[steps.size - 1]
-  if next_step(steps[..steps.size - 1], at) is some(next) { return next }
-  if last.thread == steps[at].thread { last } else { none }
-}
-
-// Whether the thread that took step `at` could have run again straight after it: it had another
-// step to take, and that step didn't have to wait. This goes only by what the steps did.
-pub spec fn could_have_continued(steps: [Step], at: Int) -> Bool {
-  0 <= at < steps.size and next_step(steps, at) is some(next) and not must_wait(steps[..=at], next)
-}
-
-// Whether the thread has a step left that could follow those that are `done`.
-spec fn Thread.could_follow(self, done: [Step], model: Model, operations: [Operation]) -> Bool {
-  at = @operations.items().first() else return false
-  next = operations.get(at) else return false
-  takes_lock = @phase is :begin and own_end(model, next.call).sync is :lock
-  not (takes_lock and is_held(done, own_counter(next.call)))
-}
-
-pub spec fn calls_listed(operations: [Operation], thread: Int) -> [Call] {
-  operations.filter(operation => operation.thread == thread).map(operation => operation.call)
-}
-
-pub spec fn calls_made(history: [Entry], thread: Int) -> [Call] {
-  history.filter(entry => entry.thread == thread).map(entry => entry.call)
-}
-
-spec fn calls_at(operations: [Operation], positions: [Size]) -> [Call] {
-  positions.map(at => operations.get(at)?.call else :dequeue)
-}
-
 pub fn Simulator.new(model: Model, thread_count: Size, operations: [Operation]) -> Simulator {
   claim result.operations == operations and result.steps.is_empty()
 
   var threads = List.filled(thread_count, Thread {})
   for at, operation in operations {
     invariant threads.size == thread_count
+    invariant every state in threads {
+      state.phase is :begin and is_rising(state.operations.items())
+    }
+
+    invariant every thread, state in threads {
+      every position in state.operations.items() { operations.get(position)?.thread == thread }
+    }
+
     invariant every earlier in operations[..at] { earlier.thread < thread_count }
     invariant threads.sum(state => state.operations.size) == at
     invariant every state in threads {
@@ -309,4 +278,61 @@ fn Memory.perform(edit self, model: Model, edit state: Thread, call: Call) -> (A
 // What follows once an operation has its answer.
 fn give(end: End, answer: Answer) -> Next {
   if end.sync is :lock { :go_to(:unlock(answer)) } else { :finish(answer) }
+}
+
+// The rest is what claims say of a run. It goes only by the operations, the steps and the history.
+
+pub spec fn calls_listed(operations: [Operation], thread: Int) -> [Call] {
+  operations.filter(operation => operation.thread == thread).map(operation => operation.call)
+}
+
+pub spec fn calls_made(history: [Entry], thread: Int) -> [Call] {
+  history.filter(entry => entry.thread == thread).map(entry => entry.call)
+}
+
+// Whether each call starts after its thread's earlier ones have ended.
+pub spec fn is_one_call_at_a_time(history: [Entry]) -> Bool {
+  every at, entry in history {
+    every earlier in 0..at {
+      if history[earlier].thread == entry.thread { history[earlier].ended < entry.started }
+    }
+  }
+}
+
+// Whether the entry is for one of the operations, and runs from its first step to its last.
+pub spec fn is_timed_right(entry: Entry, steps: [Step], operations: [Operation]) -> Bool {
+  last = steps.get(entry.ended) else return false
+  operation = operations.get(last.operation) else return false
+  operation.thread == entry.thread
+    and operation.call == entry.call
+    and steps.get(entry.started)?.operation == last.operation
+    and every at, step in steps {
+      if step.operation == last.operation { entry.started <= at <= entry.ended }
+    }
+}
+
+// Whether the thread that took step `at` could have run again straight after it: it had another
+// step to take, and that step didn't have to wait.
+pub spec fn could_have_continued(steps: [Step], at: Int) -> Bool {
+  0 <= at < steps.size and next_step(steps, at) is some(next) and not must_wait(steps[..=at], next)
+}
+
+// The next step of the thread that took step `at`.
+spec fn next_step(steps: [Step], at: Int) -> Step? {
+  if not (0 <= at < steps.size - 1) { return none }
+  last = steps[steps.size - 1]
+  if next_step(steps[..steps.size - 1], at) is some(next) { return next }
+  if last.thread == steps[at].thread { last } else { none }
+}
+
+// Whether `step` takes a lock that's held after the steps that are `done`.
+spec fn must_wait(done: [Step], step: Step) -> Bool {
+  step.access is :locked(lock) and is_held(done, lock)
+}
+
+// Whether the latest of these steps to take or release the lock took it.
+spec fn is_held(steps: [Step], lock: Counter) -> Bool {
+  last = steps.last() else return false
+  if last.access == :locked(lock) { return true }
+  last.access != :unlocked(lock) and is_held(steps[..steps.size - 1], lock)
 }
