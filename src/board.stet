@@ -14,6 +14,8 @@ pub type Counterexample { pub readonly run: Run, pub readonly cost: Cost }
 pub type Judgment = violated(Counterexample) | linearizable | undecided
 
 pub fn judge(model: Model, take run: Run, effort: checker.Effort) -> Judgment {
+  claim if result is :violated(found) { found.run == old run }
+
   cost = run.cost()
   match checker.check(model.capacity, run.history, effort) {
     :violated => :violated(Counterexample { run, cost })
@@ -45,11 +47,20 @@ pub type Board {
     @best_so_far == old @best_so_far or is_smaller(@best_so_far, old @best_so_far)
   }
 
+  // The best is the start, or else one that was offered.
+  claim every method except [offer] { @best_so_far == old @best_so_far }
+
 pub fn Board.new(take start: Counterexample, worker_count: Int, changed: tasks.Notify) -> Board {
+  claim result.best() == old start
+
   Board { best_so_far: start, worker_count, changed }
 }
 
-pub fn Board.best(self) -> Counterexample { @best_so_far }
+pub fn Board.best(self) -> Counterexample {
+  claim result == @best_so_far
+
+  @best_so_far
+}
 
 pub fn Board.best_cost(self) -> Cost { @best_so_far.cost }
 

@@ -1,21 +1,13 @@
 // A schedule that a worker wants to try. It's made from a run by dropping operations or reordering
 // steps, and in no other way.
 import ./model { Model }
+import ./ordering { keeps_order }
 import ./replay { Run }
 import ./simulator { Operation, Simulator }
 
 // `plan` says whose turn each step is, by a position in `operations`. It's only a guide, since an
 // edit can change how many steps an operation needs.
 pub type Candidate { pub readonly operations: List<Operation>, plan: List<Size> }
-
-// Whether `part` is `whole` with some operations left out, and the others in the same order.
-pub spec fn keeps_order(part: [Operation], whole: [Operation]) -> Bool {
-  last = part.last() else return true
-  if whole.is_empty() { return false }
-  earlier = whole[..whole.size - 1]
-  keeps_order(part, earlier)
-    or (last == whole[whole.size - 1] and keeps_order(part[..part.size - 1], earlier))
-}
 
 // Leaves out the operations at these positions, with their steps.
 pub fn without(run: Run, dropped: Set<Size>) -> Candidate {
@@ -46,7 +38,7 @@ pub fn reordered(run: Run, order: [Size]) -> Candidate {
 // Follows the plan as closely as the simulator allows. An operation runs to its end at its last
 // turn, and a turn is skipped if its operation has ended or is waiting for a lock.
 pub fn Candidate.run(self, model: Model, threads: [Text]) -> Run {
-  claim result.operations == @operations
+  claim result.threads == threads and result.operations == @operations
 
   var last_turns = List.filled(@operations.size, 0)
   for turn, operation in @plan { last_turns[operation] = turn }

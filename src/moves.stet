@@ -1,5 +1,6 @@
 // The ways in which a run might be made smaller.
-import ./candidate { Candidate, keeps_order }
+import ./candidate { Candidate }
+import ./ordering { keeps_order }
 import ./replay { Run }
 
 // The positions from `start` up to `end`, without `end`.

@@ -5,6 +5,7 @@ import tasks
 import ./board { Board, Counterexample, Counts }
 import ./model { Model }
 import ./moves { Move }
+import ./ordering { comes_from, is_from, order_carries_over }
 import ./replay { Run }
 
 pub type WorkerCount = Int where 1 <= it <= 256  // This is the most that `cores.each` can start.
@@ -23,15 +24,45 @@ locked port Shared = Board {
   is_done,
 }
 
-pub fn shrink(model: Model, take start: Counterexample, worker_count: WorkerCount) -> Outcome {
+pub fn shrink(model: Model, start: Counterexample, worker_count: WorkerCount) -> Outcome {
+  // The result is the best as it stands once every worker has stopped.
+  claim before read_outcome() { run_workers returned _ }
+  claim last read_outcome returned latest and result == latest
+
+  claim comes_from(result.smallest, start.run)
+  claim not start.cost.is_below(result.smallest.cost())
+
   changed = tasks.Notify.new()
-  with Shared = Board(start, worker_count, changed) {
-    cores.each(worker_count, _ => work(model, changed))
-    Outcome { smallest: Shared.best().run, candidates: Shared.candidates() }
+  outcome = with Shared = Board(start, worker_count, changed) {
+    run_workers(model, worker_count, changed)
+    read_outcome()
   }
+
+  // The workers and the board are each proved to keep to this, but a proof can't follow a value
+  // from one core to another.
+  if not is_from(outcome.smallest, start.run) or start.cost.is_below(outcome.smallest.cost()) {
+    panic("each best comes from an earlier one, and is smaller")
+  }
+
+  outcome
+}
+
+fn run_workers(model: Model, worker_count: WorkerCount, changed: tasks.Notify) {
+  cores.each(worker_count, _ => work(model, changed))
+}
+
+fn read_outcome() -> Outcome {
+  claim last Shared.best() returned best and result.smallest == best.run
+
+  Outcome { smallest: Shared.best().run, candidates: Shared.candidates() }
 }
 
 fn work(model: Model, changed: tasks.Notify) {
+  // Whatever a worker offers comes from a best that it was given.
+  claim before Shared.offer(found, _) {
+    any Shared.best() returned best { comes_from(found.run, best.run) }
+  }
+
   while not Shared.is_done() {
     base = Shared.best()
     try_moves(model, base)
@@ -58,6 +89,8 @@ fn try_moves(model: Model, base: Counterexample) {
 
 // Returns the move's candidate if it still fails, and is no larger.
 fn attempt(model: Model, base: Counterexample, move: Move) -> Counterexample? {
+  claim if result is some(found) { comes_from(found.run, base.run) }
+
   Shared.count_tried()
   run = moves.apply(base.run, move).run(model, base.run.threads)
   if base.cost.is_below(run.cost()) { return none }
@@ -76,11 +109,18 @@ fn attempt(model: Model, base: Counterexample, move: Move) -> Counterexample? {
 // delay seldom saves a preemption, but together they can leave the later bursts with nothing to do.
 // The runs along the way are no smaller, so they're kept from the other workers.
 fn slide_switches(model: Model, base: Counterexample) -> Counterexample {
+  claim comes_from(result.run, base.run)
+
   var latest = copy base, at = 0
   while at < latest.run.steps.size {
+    invariant comes_from(latest.run, base.run)
+
     if moves.delay_switch(latest.run, at) is some(move) {
       if Shared.best_cost() != base.cost { break }
-      if attempt(model, latest, move) is some(found) { latest = found }
+      if attempt(model, latest, move) is some(found) {
+        proof order_carries_over(found.run.operations, latest.run.operations, base.run.operations)
+        latest = found
+      }
     }
 
     at += 1
