@@ -1,6 +1,6 @@
 // What's reported: a schedule's text, and the fault that replaying that very text shows.
 import ./exhaustive { Violation }
-import ./history { Entry, explains }
+import ./history { is_unexplained }
 import ./model { Model }
 import ./replay { Run, replay }
 import ./schedule
@@ -17,9 +17,7 @@ pub fn confirm(model: Model, schedule_text: Str) -> Finding? {
   claim if succeeds and result is some(finding) {
     finding.schedule_text == schedule_text
       and finding.run == replay(model, schedule.parse(schedule_text))
-      and every order: List<Entry> {
-        if is_permutation(order, finding.run.history) { not explains(model.capacity, [], order) }
-      }
+      and is_unexplained(model.capacity, finding.run.history)
   }
 
   run = replay(model, schedule.parse(schedule_text))

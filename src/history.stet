@@ -47,6 +47,13 @@ pub fn plain_answer(capacity: Int, items: [Int], call: Call) -> Answer {
   }
 }
 
+// Whether no sequential order of a plain queue explains the history.
+pub spec fn is_unexplained(capacity: Int, history: [Entry]) -> Bool {
+  every order: List<Entry> {
+    if is_permutation(order, history) { not explains(capacity, [], order) }
+  }
+}
+
 // Whether a plain queue that starts with `items` gives each entry its answer, when they're called
 // one after another, and no entry comes before one that had ended when it started.
 pub spec fn explains(capacity: Int, items: [Int], order: [Entry]) -> Bool {

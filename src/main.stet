@@ -4,9 +4,10 @@ import cores
 import io
 import system
 import ./board
-import ./finding
+import ./history { is_unexplained }
 import ./model { Model }
-import ./replay { Run, replay }
+import ./ordering { comes_from }
+import ./replay { Run, is_same_run, replay }
 import ./report { report }
 import ./schedule
 import ./shrink { WorkerCount, shrink }
@@ -58,6 +59,16 @@ fn read_recording(model: Model, file: cli.File) -> Run {
 }
 
 fn run_shrink(model: Model, take recorded: Run, options: ShrinkOptions) -> Text {
+  // The report is of the workers' best, which still fails, and is the recording with some left out.
+  claim if succeeds {
+    replay(model, schedule.parse(result)) returns reported
+      and is_unexplained(model.capacity, reported.history)
+      and last shrink returned outcome
+      and is_same_run(reported, outcome.smallest)
+      and comes_from(outcome.smallest, old recorded)
+      and not (old recorded).cost().is_below(reported.cost())
+  }
+
   start = match board.judge(model, recorded, :full) {
     :violated(counterexample) => counterexample
     :linearizable =>
@@ -65,15 +76,8 @@ fn run_shrink(model: Model, take recorded: Run, options: ShrinkOptions) -> Text 
     :undecided => fail Failure.undecided("the history has too many possible orders to check")
   }
 
-  recorded_cost = start.cost
   outcome = shrink(model, start, options.workers else cores.count())
-
-  confirmed = finding.confirm(model, outcome.smallest.schedule().to_text()) catch _ {
-    panic("a run's own schedule can be read and replayed")
-  }
-
-  found = confirmed else panic("the two checkers agree that the smallest schedule fails")
-  report(found, recorded_cost, outcome.candidates)
+  report(model, outcome.smallest, start.cost, outcome.candidates)
 }
 
 fn run_stress(model: Model, options: StressOptions) -> Text {
@@ -85,6 +89,10 @@ fn run_stress(model: Model, options: StressOptions) -> Text {
 }
 
 fn run_command_line(command: Command) {
+  claim if succeeds and command is :shrink(_, _, _) {
+    last run_shrink returned text and io.printed() == text
+  }
+
   output = match command {
     :shrink(model_file, schedule_file, options) => {
       model = read_model(model_file)

@@ -86,6 +86,42 @@ pub fn Run.schedule(self) -> Schedule {
   Schedule { threads: @threads, operations: @operations, bursts }
 }
 
+// Whether the runs take the same steps, and have the same history and size. Threads go by their
+// names, since a schedule's text leaves out the idle ones and groups the operations by thread.
+pub spec fn is_same_run(run: Run, other: Run) -> Bool {
+  run.cost() == other.cost()
+    and run.steps.size == other.steps.size
+    and run.history.size == other.history.size
+    and (every at, step in run.steps {
+      run.threads.get(step.thread) == other.threads.get(other.steps[at].thread)
+        and step.access == other.steps[at].access
+    })
+    and (every at, entry in run.history {
+      run.threads.get(entry.thread) == other.threads.get(other.history[at].thread)
+        and entry == Entry { ..other.history[at], thread: entry.thread }
+    })
+}
+
+pub fn Run.is_same_as(self, other: Run) -> Bool {
+  claim result == is_same_run(self, other)
+
+  if @steps.size != other.steps.size or @cost() != other.cost() { return false }
+  for at, step in @steps {
+    twin = other.steps[at]
+    if @threads[step.thread] != other.threads[twin.thread] or step.access != twin.access {
+      return false
+    }
+  }
+
+  for at, entry in @history {
+    twin = other.history[at]
+    if @threads[entry.thread] != other.threads[twin.thread] { return false }
+    if entry != (Entry { ..twin, thread: entry.thread }) { return false }
+  }
+
+  true
+}
+
 pub table Obstacle | message: LogLine {
   finished         | "has finished its operations"
   blocked          | "is waiting for a lock"

@@ -2,11 +2,32 @@
 import unicode
 import ./board { Counts }
 import ./finding { Finding }
-import ./history { Entry }
-import ./replay { Cost, Run }
+import ./history { Entry, is_unexplained }
+import ./model { Model }
+import ./replay { Cost, Run, is_same_run, replay }
+import ./schedule
 import ./simulator { Access }
 
-pub fn report(finding: Finding, recorded: Cost, candidates: Counts) -> Text {
+// Confirms the run from scratch, and checks that the very text that's returned reads back as it.
+pub fn report(model: Model, smallest: Run, recorded: Cost, candidates: Counts) -> Text {
+  claim replay(model, schedule.parse(result)) returns reported
+    and is_same_run(reported, smallest)
+    and is_unexplained(model.capacity, reported.history)
+
+  confirmed = finding.confirm(model, smallest.schedule().to_text()) catch _ {
+    panic("a run's own schedule can be read and replayed")
+  }
+
+  found = confirmed else panic("the two checkers agree that the smallest schedule fails")
+  if not found.run.is_same_as(smallest) { panic("a run's own schedule repeats it") }
+
+  text = lay_out(found, recorded, candidates)
+  reread = replay(model, schedule.parse(text)) catch _ { panic("a report is a schedule") }
+  if reread != found.run { panic("all that a report adds to its schedule is comments") }
+  text
+}
+
+fn lay_out(finding: Finding, recorded: Cost, candidates: Counts) -> Text {
   var summary = """
     Recorded: {recorded}
     Smallest: {finding.run.cost()}

@@ -1,4 +1,7 @@
-import ./model { End, Model }
+import random
+import ./exhaustive
+import ./model { End }
+import ./samples { random_run, replay_text, unguarded }
 
 test "interrupted operations are shown step by step, and undecided candidates are counted" {
   model = Model { capacity: 2, enqueue: End { sync: :plain }, dequeue: End { sync: :cas } }
@@ -11,9 +14,9 @@ test "interrupted operations are shown step by step, and undecided candidates ar
     run B 3
 
     """
-  found = finding.confirm(model, text) else panic("one of the values is lost")
+  run = replay_text(model, text)
   recorded = Cost { operations: 2000, preemptions: 1000 }
-  expect report(found, recorded, Counts { tried: 1234, undecided: 2 }) == """
+  expect report(model, run, recorded, Counts { tried: 1234, undecided: 2 }) == """
     # Recorded: 2,000 operations, 1,000 preemptions
     # Smallest: 4 operations, 2 preemptions
     # Candidates tried: 1,234, of which 2 couldn't be decided
@@ -43,4 +46,34 @@ test "interrupted operations are shown step by step, and undecided candidates ar
     # In an order that explains the earlier answers, a plain queue holds [1, 2] and answers 1.
 
     """
+}
+
+// A failed check in `report` would panic, and the user would get no report at all.
+test "any failing run's report reads back as that run" (seed: u64, enqueue: End, dequeue: End) {
+  var rng = random.new(seed)
+  model = Model { capacity: 1, enqueue, dequeue, counters_wrap_at: each(none, 2) }
+  for size in 0..10 {
+    run = random_run(edit rng, model, size)
+    if exhaustive.find_violation(1, [], run.history) is none { continue }
+    reread = replay_text(model, report(model, run, run.cost(), Counts {}))
+    expect reread.schedule().to_text() == run.schedule().to_text()
+  }
+}
+
+fn expect_read_back(name: Str, value: Int) {
+  operations = "thread {name}: enqueue {value}\nthread B: enqueue 2\nthread C: dequeue, dequeue\n"
+  steps = "run {name} 1\nrun B 4\nrun {name} 3\nrun C 6\n"
+  run = replay_text(unguarded, "thread idle:\n" + operations + steps)
+  reread = replay_text(unguarded, report(unguarded, run, run.cost(), Counts {}))
+  expect reread.schedule().to_text() == operations + steps
+}
+
+test "a report reads back with odd names and values" {
+  name = each("run", "thread", "7", "a,b", "(!)", "中断", "e\u{301}", "a\u{a0}b")
+  expect_read_back(name, each(Int.min_value(), 0, Int.max_value()))
+}
+
+test "a report reads back with any name that a schedule may have" (text: Text, value: Int) {
+  parsed = schedule.parse("thread x{text}: dequeue") catch _ { return }
+  expect_read_back(parsed.threads[0], value)
 }
