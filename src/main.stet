@@ -46,6 +46,10 @@ fn read_model(file: cli.File) -> Model {
 }
 
 fn read_recording(model: Model, file: cli.File) -> Run {
+  claim if succeeds {
+    last io.read_text returned source and result == replay(model, schedule.parse(source))
+  }
+
   text = io.read_text(file.path()) catch e { fail Failure.bad_input("{e}") }
   recorded = schedule.parse(text) catch e {
     fail Failure.bad_input("{file.path()}: line {e.line_number}: {e.problem.message}")

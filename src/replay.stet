@@ -41,6 +41,7 @@ pub type Run {
 // Finishes a simulation, whose threads have these names.
 pub fn Run.new(threads: [Text], take simulator: Simulator) -> Run {
   claim result.threads == threads and result.operations == old simulator.operations
+  claim (old simulator.steps).is_prefix_of(result.steps)
 
   simulator.finish()
   Run {
@@ -130,15 +131,31 @@ pub table Obstacle | message: LogLine {
 // The schedule gives a step to a thread that can't run. Steps are numbered from 1.
 pub data Mismatch { step_number: Int, thread: Text, obstacle: Obstacle }
 
+// Whose turn each step is.
+spec fn turns(bursts: [Burst]) -> [Size] {
+  bursts.flat_map(burst => repeated(burst.thread, burst.steps))
+}
+
+spec fn repeated(thread: Size, count: Int) -> [Size] {
+  if count <= 0 { [] } else { repeated(thread, count - 1) + [thread] }
+}
+
 // Takes exactly the schedule's steps, and then finishes any operations that are left.
 pub fn replay(model: Model, schedule: Schedule) -> Run {
   claim if succeeds {
-    result.threads == schedule.threads and result.operations == schedule.operations
+    result.threads == schedule.threads
+      and result.operations == schedule.operations
+      and turns(schedule.bursts).is_prefix_of(result.steps.map(step => step.thread))
   }
 
   var simulator = Simulator(model, schedule.threads.size, schedule.operations)
-  for burst in schedule.bursts {
-    for _ in 0..burst.steps {
+  for at, burst in schedule.bursts {
+    invariant simulator.steps.map(step => step.thread) == turns(schedule.bursts[..at])
+
+    for taken in 0..burst.steps {
+      invariant simulator.steps.map(step => step.thread)
+        == turns(schedule.bursts[..at]) + repeated(burst.thread, taken)
+
       if not simulator.can_run(burst.thread) {
         fail Mismatch {
           step_number: simulator.steps.size + 1,

@@ -137,6 +137,7 @@ pub fn Simulator.step(edit self, thread: Size) {
   require @can_run(thread)
   claim @operations == old @operations
   claim @steps.last() is some(step)
+    and @steps == old @steps + [step]
     and step.thread == thread
     and step.could_continue == @can_run(thread)
 
@@ -190,6 +191,7 @@ pub fn Simulator.step(edit self, thread: Size) {
 // next that can. There's no deadlock, since an operation takes at most one lock.
 pub fn Simulator.finish(edit self) {
   claim @operations == old @operations
+  claim (old @steps).is_prefix_of(@steps)
   claim @history.size == @operations.size
   claim every at, step in @steps { step.could_continue == could_have_continued(@steps, at) }
   claim every thread: Size {
