@@ -1,11 +1,40 @@
 // Judges a history by trying every sequential order. That's slow if many operations overlap, but
 // it's proved to miss none, so it has the last word on the schedule that's reported.
-import ./history { Answer, Call, Entry, explains, plain_answer }
+part proofs/exhaustive
+
+import ./history {
+  Answer, Call, Entry, explains, explains_before, holds_at, is_plain_answer, plain_answer,
+  plain_items,
+}
 
 // The culprit is the first operation whose answer no order explains, along with all the answers
 // before it. In an order that does explain those, it finds `items` in the queue, and gets
 // `expected`.
 pub data Violation { culprit: Entry, items: List<Int>, expected: Answer }
+
+// Whether some order explains the answers that came before the culprit's, and has the culprit find
+// the violation's items, for which its answer is wrong.
+pub spec fn has_example(
+  capacity: Int,
+  items: [Int],
+  entries: [Entry],
+  violation: Violation,
+) -> Bool {
+  culprit = violation.culprit
+  is_plain_answer(capacity, violation.items, culprit.call, violation.expected)
+    and violation.expected != culprit.answer
+    and any order: List<Entry> {
+      is_permutation(order, entries)
+        and explains_before(capacity, items, order, culprit.ended)
+        and holds_at(capacity, items, order, culprit, violation.items)
+    }
+}
+
+pub spec fn has_order(capacity: Int, items: [Int], entries: [Entry]) -> Bool {
+  any order: List<Entry> {
+    is_permutation(order, entries) and explains(capacity, items, order)
+  }
+}
 
 // Returns none if some order of `entries` explains them, for a queue that starts with `items`.
 pub fn find_violation(capacity: Int, items: [Int], entries: [Entry]) -> Violation? {
@@ -16,7 +45,14 @@ pub fn find_violation(capacity: Int, items: [Int], entries: [Entry]) -> Violatio
     }
   }
 
+  claim if result is some(violation) {
+    has_example(capacity, items, entries, violation)
+  } else {
+    has_order(capacity, items, entries)
+  }
+
   // Nothing that starts after `due` has ended may come before it.
+  proof if entries.is_empty() { order_is_found(capacity, items, entries, entries) }
   due = entries.min_by(entry => entry.ended) else return none
   var furthest = Violation {
     culprit: due,
@@ -24,7 +60,14 @@ pub fn find_violation(capacity: Int, items: [Int], entries: [Entry]) -> Violatio
     expected: plain_answer(capacity, items, due.call),
   }
 
+  proof if furthest.expected != due.answer { due_has_example(capacity, items, entries, furthest) }
+
   for at, entry in entries {
+    invariant furthest.culprit.ended >= due.ended
+    invariant has_example(capacity, items, entries, furthest)
+      or (furthest.culprit == due
+        and not entries[..at].has(due)
+        and due.answer == plain_answer(capacity, items, due.call))
     invariant every order: List<Entry> {
       if is_permutation(order, entries) and entries[..at].has(order[0]) {
         not explains(capacity, items, order)
@@ -41,12 +84,39 @@ pub fn find_violation(capacity: Int, items: [Int], entries: [Entry]) -> Violatio
     var rest = copy entries
     rest.remove(at)
     later = find_violation(capacity, items_after(items, entry.call, expected), rest)
+    prove rest == entries.without(at)
+    prove items_after(items, entry.call, expected) == plain_items(capacity, items, entry.call)
+    prove is_first(entries, at)
+    proof extend_order(capacity, items, entries, at)
+    proof if later is some(found) { extend_example(capacity, items, entries, at, found) }
     violation = if entry.answer == expected {
       try later
     } else if later is some(found) and found.culprit.ended < entry.ended {
       found
     } else {
       Violation { culprit: entry, items: copy items, expected }
+    }
+
+    proof if entry.answer != expected
+        and not (later is some(found) and found.culprit.ended < entry.ended) {
+      if later is some(found) {
+        example_is_enough(
+          capacity,
+          plain_items(capacity, items, entry.call),
+          rest,
+          found,
+          entry.ended,
+        )
+      } else {
+        order_is_enough(capacity, plain_items(capacity, items, entry.call), rest, entry.ended)
+      }
+
+      start_example(capacity, items, entries, at, violation)
+    }
+
+    prove has_example(capacity, items, entries, violation)
+    prove violation.culprit.ended >= due.ended by {
+      culprit_is_an_entry(capacity, items, entries, violation)
     }
 
     prove every order: List<Entry> {
@@ -70,10 +140,4 @@ fn items_after(items: [Int], call: Call, answer: Answer) -> List<Int> {
     (:dequeue, :value(_)) => copy items[1..]
     else => copy items
   }
-}
-
-proof fn rests_match(order: [Entry], entries: [Entry], at: Int) {
-  require is_permutation(order, entries), 0 <= at < entries.size
-  require order.size > 0, order[0] == entries[at]
-  claim is_permutation(order[1..], entries.without(at))
 }

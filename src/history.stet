@@ -74,3 +74,44 @@ pub spec fn explains(capacity: Int, items: [Int], order: [Entry]) -> Bool {
     }
   }
 }
+
+// Like `explains`, but an entry that ends at `moment` or later may have had any answer.
+pub spec fn explains_before(capacity: Int, items: [Int], order: [Entry], moment: Int) -> Bool {
+  first = order.first() else return true
+  rest = order[1..]
+  (every later in rest { later.ended >= first.started })
+    and (first.ended >= moment or is_plain_answer(capacity, items, first.call, first.answer))
+    and explains_before(capacity, plain_items(capacity, items, first.call), rest, moment)
+}
+
+// Whether a plain queue that starts with `items` holds `held` when this order gets to `entry`.
+pub spec fn holds_at(
+  capacity: Int,
+  items: [Int],
+  order: [Entry],
+  entry: Entry,
+  held: [Int],
+) -> Bool {
+  first = order.first() else return false
+  (first == entry and items == held)
+    or holds_at(capacity, plain_items(capacity, items, first.call), order[1..], entry, held)
+}
+
+pub spec fn is_plain_answer(capacity: Int, items: [Int], call: Call, answer: Answer) -> Bool {
+  match call {
+    :enqueue(_) => if items.size < capacity { answer is :ok } else { answer is :full }
+    :dequeue => if items.size > 0 {
+      answer is :value(got) and got == items[0]
+    } else {
+      answer is :empty
+    }
+  }
+}
+
+// What a plain queue holds after the call.
+pub spec fn plain_items(capacity: Int, items: [Int], call: Call) -> [Int] {
+  match call {
+    :enqueue(value) => if items.size < capacity { items + [value] } else { items }
+    :dequeue => if items.size > 0 { items[1..] } else { items }
+  }
+}
