@@ -30,7 +30,16 @@ pub spec fn has_example(
     }
 }
 
-pub spec fn has_order(capacity: Int, items: [Int], entries: [Entry]) -> Bool {
+// Whether no order explains the culprit's answer along with all those that were given by then.
+pub spec fn is_to_blame(capacity: Int, items: [Int], entries: [Entry], culprit: Entry) -> Bool {
+  every order: List<Entry> {
+    if is_permutation(order, entries) {
+      not explains_before(capacity, items, order, culprit.ended + 1)
+    }
+  }
+}
+
+spec fn has_order(capacity: Int, items: [Int], entries: [Entry]) -> Bool {
   any order: List<Entry> {
     is_permutation(order, entries) and explains(capacity, items, order)
   }
@@ -46,7 +55,8 @@ pub fn find_violation(capacity: Int, items: [Int], entries: [Entry]) -> Violatio
   }
 
   claim if result is some(violation) {
-    has_example(capacity, items, entries, violation)
+    is_to_blame(capacity, items, entries, violation.culprit)
+      and has_example(capacity, items, entries, violation)
   } else {
     has_order(capacity, items, entries)
   }
@@ -63,6 +73,12 @@ pub fn find_violation(capacity: Int, items: [Int], entries: [Entry]) -> Violatio
   proof if furthest.expected != due.answer { due_has_example(capacity, items, entries, furthest) }
 
   for at, entry in entries {
+    invariant every order: List<Entry> {
+      if is_permutation(order, entries) and entries[..at].has(order[0]) {
+        not explains_before(capacity, items, order, furthest.culprit.ended + 1)
+      }
+    }
+
     invariant furthest.culprit.ended >= due.ended
     invariant has_example(capacity, items, entries, furthest)
       or (furthest.culprit == due
@@ -127,6 +143,20 @@ pub fn find_violation(capacity: Int, items: [Int], entries: [Entry]) -> Violatio
       rests_match(order, entries, at)
     }
 
+    prove every order: List<Entry> {
+      if is_permutation(order, entries) and order[0] == entry {
+        not explains_before(capacity, items, order, violation.culprit.ended + 1)
+      }
+    } by {
+      rests_match(order, entries, at)
+    }
+
+    proof stays_unexplained(
+      capacity,
+      items,
+      min(violation.culprit.ended, furthest.culprit.ended) + 1,
+      max(violation.culprit.ended, furthest.culprit.ended) + 1,
+    )
     if violation.culprit.ended >= furthest.culprit.ended { furthest = violation }
   }
 

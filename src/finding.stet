@@ -1,5 +1,5 @@
 // What's reported: a schedule's text, and the fault that replaying that very text shows.
-import ./exhaustive { Violation, has_example }
+import ./exhaustive { Violation, has_example, is_to_blame }
 import ./history { is_unexplained }
 import ./model { Model }
 import ./replay { Run, replay }
@@ -18,6 +18,7 @@ pub fn confirm(model: Model, schedule_text: Str) -> Finding? {
     finding.schedule_text == schedule_text
       and finding.run == replay(model, schedule.parse(schedule_text))
       and is_unexplained(model.capacity, finding.run.history)
+      and is_to_blame(model.capacity, [], finding.run.history, finding.violation.culprit)
       and has_example(model.capacity, [], finding.run.history, finding.violation)
   }
 

@@ -255,3 +255,14 @@ proof fn held_at_an_entry(capacity: Int, items: [Int], order: [Entry], entry: En
   require holds_at(capacity, items, order, entry, held)
   claim order.has(entry)
 }
+
+proof fn stays_unexplained(capacity: Int, items: [Int], moment: Int, later: Int) {
+  require moment <= later
+  claim every order: List<Entry> {
+    if explains_before(capacity, items, order, later) {
+      explains_before(capacity, items, order, moment)
+    }
+  } by {
+    explains_earlier(capacity, items, order, moment, later)
+  }
+}
