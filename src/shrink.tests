@@ -17,20 +17,70 @@ fn failing_start(seed: Int, size: Int) -> Counterexample {
   }
 }
 
-fn expect_fully_shrunk(run: Run) {
-  replayed = replay(unguarded, run.schedule())
-  expect exhaustive.find_violation(2, [], replayed.history) is not none
-  for move in moves.list_moves(run) {
-    moved = moves.apply(run, move).run(unguarded, run.threads)
-    if moved.cost().is_below(run.cost()) {
-      expect exhaustive.find_violation(2, [], moved.history) is none
+fn is_failing(model: Model, run: Run) -> Bool {
+  exhaustive.find_violation(model.capacity, [], run.history) is not none
+}
+
+fn moved(model: Model, run: Run, move: Move) -> Run {
+  moves.apply(run, move).run(model, run.threads)
+}
+
+// A plain version of `slide_switches`, which the exhaustive search judges.
+fn slid(model: Model, run: Run) -> Run {
+  var latest = copy run, at = 0
+  while at < latest.steps.size {
+    if moves.delay_switch(latest, at) is some(move) {
+      next = moved(model, latest, move)
+      if pair(next.cost()) <= pair(latest.cost()) and is_failing(model, next) { latest = next }
     }
+
+    at += 1
+  }
+
+  latest
+}
+
+fn expect_fully_shrunk(model: Model, run: Run) {
+  expect is_failing(model, replay(model, run.schedule()))
+  expect slid(model, run).cost() == run.cost()
+
+  delays =
+    List.filled_by(run.steps.size, at => moves.delay_switch(run, at)).filter_map(move => move)
+  for move in moves.list_moves(run) + delays {
+    next = moved(model, run, move)
+    if next.cost().is_below(run.cost()) { expect not is_failing(model, next) }
   }
 }
 
 test "what's left still fails, and no move makes it smaller" (seed: Int) {
   outcome = shrink(unguarded, failing_start(seed, 16), each(1, 3))
-  expect_fully_shrunk(outcome.smallest)
+  expect_fully_shrunk(unguarded, outcome.smallest)
+}
+
+// Returns none if the design is sound, or its fault doesn't turn up.
+fn stressed_start(model: Model, seed: Int, run_count: Int) -> Counterexample? {
+  workload = stress.Workload { producers: 2, consumers: 2, mixed: 1, operations: 5 }
+  run = try stress.find_failure(model, workload, seed, run_count)
+  :violated(start) = board.judge(model, run, :full) else panic("stress found it to fail")
+  start
+}
+
+test "in any design, no move or slide makes the result smaller" (
+  seed: Int,
+  enqueue: End,
+  dequeue: End,
+  wraps: Bool,
+) {
+  capacity = 1 + seed.floor_mod(3)
+  model = Model {
+    capacity,
+    enqueue,
+    dequeue,
+    counters_wrap_at: if wraps { 2 * capacity } else { none },
+  }
+
+  start = stressed_start(model, seed, 20) else return
+  expect_fully_shrunk(model, shrink(model, start, each(1, 3)).smallest)
 }
 
 test "each move of a schedule that can't shrink is tried once, by any number of workers" {
@@ -70,6 +120,8 @@ test "sliding the switches later leaves fewer of them" {
   :violated(start) = board.judge(model, replay_text(model, text), :quick) else panic("D gets 1 too")
   expect start.cost == Cost { operations: 17, preemptions: 5 }
   expect slide_from(model, start).cost == Cost { operations: 17, preemptions: 3 }
+  expect slide_from(model, start).run == slid(model, start.run)
+  expect_fully_shrunk(model, shrink(model, start, each(1, 3)).smallest)
 }
 
 fn slide_from(model: Model, start: Counterexample) -> Counterexample {
@@ -95,8 +147,7 @@ fn logged_costs() -> List<(Int, Int)> {
 
 fn pair(cost: Cost) -> (Int, Int) { (cost.operations, cost.preemptions) }
 
-test "however the workers interleave, the best only shrinks, and the log follows it" {
-  start = failing_start(each(0..3), 10)
+fn interleave_workers(model: Model, start: Counterexample) {
   changed = tasks.Notify.new()
   with Shared = Board(start, 3, changed) {
     // The best is the last one logged, and each line of the log is below the one before.
@@ -106,10 +157,33 @@ test "however the workers interleave, the best only shrinks, and the log follows
         costs.last() == pair(Shared.best().run.cost())
           and (every at in 1..costs.size { costs[at] < costs[at - 1] })
       },
-      () => simulate(only: [], () => cores.each(3, _ => work(unguarded, changed))),
+      () => simulate(only: [], () => run_workers(model, 3, changed)),
     )
 
+    best = Shared.best()
     expect not Log.lines.is_empty()
-    expect_fully_shrunk(Shared.best().run)
+    expect is_from(best.run, start.run)
+    expect_fully_shrunk(model, best.run)
+
+    // Each of the result's moves was handed out once, and so was its slide.
+    taken = Shared.take_move.calls
+      .filter(call => call.args.base == best.cost)
+      .filter_map(call => call.result else none)
+    expect taken.sorted() == List.filled_by(moves.list_moves(best.run).size + 1, at => Size(at))
   }
+}
+
+test "however the workers interleave, the best only shrinks, and the log follows it" {
+  interleave_workers(unguarded, failing_start(each(0..3), 10))
+}
+
+test "that holds with locks, compare-and-swap and counters that wrap too" {
+  lock = End { sync: :lock }
+  cas = End { sync: :cas }
+  model = each(
+    Model { capacity: 2, enqueue: End { ..cas, order: :counter_first }, dequeue: cas },
+    Model { capacity: 1, enqueue: lock, dequeue: End { ..lock, order: :counter_first } },
+    Model { capacity: 1, enqueue: lock, dequeue: cas, counters_wrap_at: 2 },
+  )
+  interleave_workers(model, stressed_start(model, 1, 5000) else panic("this design is faulty"))
 }
