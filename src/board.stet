@@ -7,7 +7,7 @@ import ./checker
 import ./model { Model }
 import ./replay { Cost, Run }
 
-// A run whose history the checker rejected.
+// A run whose history the checker rejected. Only `judge` makes one.
 pub type Counterexample { pub readonly run: Run, pub readonly cost: Cost }
   claim @cost == @run.cost()
 
@@ -15,6 +15,11 @@ pub type Judgment = violated(Counterexample) | linearizable | undecided
 
 pub fn judge(model: Model, take run: Run, effort: checker.Effort) -> Judgment {
   claim if result is :violated(found) { found.run == old run }
+  claim match checker.check(model.capacity, (old run).history, effort) {
+    :violated => result is :violated(_)
+    :linearizable => result is :linearizable
+    :undecided => result is :undecided
+  }
 
   cost = run.cost()
   match checker.check(model.capacity, run.history, effort) {

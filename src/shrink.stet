@@ -91,6 +91,14 @@ fn try_moves(model: Model, base: Counterexample) {
 fn attempt(model: Model, base: Counterexample, move: Move) -> Counterexample? {
   claim if result is some(found) { comes_from(found.run, base.run) }
 
+  // A candidate that the checker gives up on is counted, and goes no further.
+  claim Shared.count_tried.calls.size == 1
+  claim if board.judge returned :undecided {
+    result is none and Shared.count_undecided.calls.size == 1
+  } else {
+    Shared.count_undecided never called
+  }
+
   Shared.count_tried()
   run = moves.apply(base.run, move).run(model, base.run.threads)
   if base.cost.is_below(run.cost()) { return none }

@@ -2,6 +2,7 @@ import random
 import system { FakeLog }
 import ./exhaustive
 import ./model { End }
+import ./moves { Span }
 import ./replay { Cost, replay }
 import ./samples { random_run, replay_text, unguarded }
 import ./stress
@@ -186,4 +187,64 @@ test "that holds with locks, compare-and-swap and counters that wrap too" {
     Model { capacity: 1, enqueue: lock, dequeue: cas, counters_wrap_at: 2 },
   )
   interleave_workers(model, stressed_start(model, 1, 5000) else panic("this design is faulty"))
+}
+
+const early_claim = Model {
+  capacity: 64,
+  enqueue: End { sync: :cas, order: :counter_first },
+  dequeue: End { sync: :cas },
+}
+
+// X and Y show a fault that's easy to see. Without them, the only fault is that a stale 0 overtakes
+// 501 in the next lap, and the checker has to try each order of 18 pairs of values to see that.
+fn easy_fault_then_hard_one() -> Counterexample {
+  var text = "thread X: enqueue 900\nthread Y: dequeue\nrun X 3\nrun Y 4\nrun X 1\n"
+  for value in 0..36 by 2 {
+    text.add(
+      "thread A: enqueue {value}\nthread B: enqueue {value + 1}\nrun A 3\nrun B 4\nrun A 1\n"
+    )
+  }
+
+  text.add("thread C: dequeue\nthread D: dequeue\nrun C 1\nrun D 4\nrun C 7\n".repeat(18))
+  for value in 36..64 { text.add("thread A: enqueue {value}, dequeue\nrun A 8\n") }
+  text.add("thread A: enqueue 500\nthread B: enqueue 501, enqueue 0\nthread C: dequeue, dequeue\n")
+  text.add("run A 3\nrun B 8\nrun C 8\nrun A 1\n")
+  :violated(start) =
+    board.judge(early_claim, replay_text(early_claim, text), :quick) else panic("Y gets garbage")
+  start
+}
+
+test "a candidate that can't be decided is counted, and isn't taken" {
+  start = easy_fault_then_hard_one()
+  with Shared = Board(start, 2, tasks.Notify.new()) {
+    found = cores.map([0, 1], _ => attempt(early_claim, start, :drop_pair(0, 1)))
+    expect found == [none, none]
+    expect Shared.candidates() == Counts { tried: 2, undecided: 2 }
+
+    // Those that are decided, either way, aren't counted with it.
+    expect attempt(early_claim, start, :keep_operations(Span { start: 0, end: 2 })) is not none
+    expect attempt(early_claim, start, :keep_operations(Span { start: 2, end: 4 })) is none
+    expect Shared.candidates() == Counts { tried: 4, undecided: 2 }
+  }
+}
+
+test "workers go on past a candidate that they can't decide, and their outcome counts it" {
+  start = easy_fault_then_hard_one()
+  all_moves = moves.list_moves(start.run)
+  first = all_moves.find(:drop_operations(Span { start: 0, end: 2 })) else panic("spans are halved")
+  changed = tasks.Notify.new()
+  with Shared = Board(start, 1, changed) {
+    // An easier move would win first, so take those before this one out of the way.
+    for _ in 0..first { _ = Shared.take_move(start.cost, all_moves.size + 1) }
+    run_workers(early_claim, 1, changed)
+
+    // The move after it drops the same two operations, by their values.
+    outcome = read_outcome()
+    expect all_moves[first + 1] == :drop_values(Span { start: 0, end: 2 })
+    expect outcome.candidates.undecided == 2
+    expect outcome.smallest.cost() == Cost { operations: 2, preemptions: 1 }
+    for call in Shared.offer.calls {
+      expect board.judge(early_claim, call.args.found.run, :quick) is :violated(_)
+    }
+  }
 }

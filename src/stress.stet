@@ -12,6 +12,10 @@ pub data Workload { producers: Size, consumers: Size, mixed: Size, operations: S
 
 // Returns the first of `run_count` random runs whose history isn't linearizable.
 pub fn find_failure(model: Model, workload: Workload, seed: Int, run_count: Int) -> Run? {
+  claim if result is some(run) {
+    checker.check(model.capacity, run.history, :full) is :violated
+  }
+
   for index in 0..run_count {
     var rng = random.stream(seed, index)
     run = random_run(edit rng, model, workload)

@@ -1,0 +1,32 @@
+#!/bin/sh
+# Gives the built program, $PROGRAM, a recording that its checker has to give up on. That takes the
+# checker's whole budget, which is about 1 GB.
+set -eu
+
+cat > model.json <<'END'
+{
+  "capacity": 64,
+  "enqueue": { "sync": "cas", "order": "counter_first" },
+  "dequeue": { "sync": "cas" }
+}
+END
+
+# The queue holds 32 pairs of values, each of which may be in either order. In the next lap a stale
+# 0 overtakes 501, which the cheap tests can't see, since 0 is enqueued twice.
+{
+  for value in $(seq 0 2 62); do
+    printf '%s\n' "thread A: enqueue $value" "thread B: enqueue $((value + 1))"
+    printf '%s\n' 'run A 3' 'run B 4' 'run A 1'
+  done
+  for _ in $(seq 32); do
+    printf '%s\n' 'thread C: dequeue' 'thread D: dequeue' 'run C 1' 'run D 4' 'run C 7'
+  done
+  printf '%s\n' 'thread A: enqueue 500' 'thread B: enqueue 501, enqueue 0'
+  printf '%s\n' 'thread C: dequeue, dequeue' 'run A 3' 'run B 8' 'run C 8' 'run A 1'
+} > recorded
+
+code=0
+"$PROGRAM" shrink model.json recorded > report 2> log || code=$?
+test "$code" = 4
+test ! -s report
+test "$(cat log)" = 'qshrink: the history has too many possible orders to check'
