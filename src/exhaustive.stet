@@ -79,7 +79,6 @@ pub fn find_violation(capacity: Int, items: [Int], entries: [Entry]) -> Violatio
       }
     }
 
-    invariant furthest.culprit.ended >= due.ended
     invariant has_example(capacity, items, entries, furthest)
       or (furthest.culprit == due
         and not entries[..at].has(due)
@@ -101,10 +100,12 @@ pub fn find_violation(capacity: Int, items: [Int], entries: [Entry]) -> Violatio
     rest.remove(at)
     later = find_violation(capacity, items_after(items, entry.call, expected), rest)
     prove rest == entries.without(at)
-    prove items_after(items, entry.call, expected) == plain_items(capacity, items, entry.call)
-    prove is_first(entries, at)
     proof extend_order(capacity, items, entries, at)
     proof if later is some(found) { extend_example(capacity, items, entries, at, found) }
+    proof if later is none {
+      order_is_enough(capacity, plain_items(capacity, items, entry.call), rest, entry.ended)
+    }
+
     violation = if entry.answer == expected {
       try later
     } else if later is some(found) and found.culprit.ended < entry.ended {
@@ -113,24 +114,10 @@ pub fn find_violation(capacity: Int, items: [Int], entries: [Entry]) -> Violatio
       Violation { culprit: entry, items: copy items, expected }
     }
 
-    proof if entry.answer != expected
-        and not (later is some(found) and found.culprit.ended < entry.ended) {
-      if later is some(found) {
-        example_is_enough(
-          capacity,
-          plain_items(capacity, items, entry.call),
-          rest,
-          found,
-          entry.ended,
-        )
-      } else {
-        order_is_enough(capacity, plain_items(capacity, items, entry.call), rest, entry.ended)
-      }
-
+    proof if entry.answer != expected and (later?.culprit.ended else entry.ended) >= entry.ended {
       start_example(capacity, items, entries, at, violation)
     }
 
-    prove has_example(capacity, items, entries, violation)
     prove violation.culprit.ended >= due.ended by {
       culprit_is_an_entry(capacity, items, entries, violation)
     }
@@ -143,20 +130,8 @@ pub fn find_violation(capacity: Int, items: [Int], entries: [Entry]) -> Violatio
       rests_match(order, entries, at)
     }
 
-    prove every order: List<Entry> {
-      if is_permutation(order, entries) and order[0] == entry {
-        not explains_before(capacity, items, order, violation.culprit.ended + 1)
-      }
-    } by {
-      rests_match(order, entries, at)
-    }
-
-    proof stays_unexplained(
-      capacity,
-      items,
-      min(violation.culprit.ended, furthest.culprit.ended) + 1,
-      max(violation.culprit.ended, furthest.culprit.ended) + 1,
-    )
+    proof stays_unexplained(capacity, items, violation.culprit.ended, furthest.culprit.ended)
+    proof stays_unexplained(capacity, items, furthest.culprit.ended, violation.culprit.ended)
     if violation.culprit.ended >= furthest.culprit.ended { furthest = violation }
   }
 

@@ -22,7 +22,6 @@ pub fn is_from(run: Run, original: Run) -> Bool {
 
   var matched = 0
   for at, operation in original.operations {
-    invariant 0 <= matched <= run.operations.size
     invariant keeps_order(run.operations[..matched], original.operations[..at])
 
     if run.operations.get(matched) == operation { matched += 1 }

@@ -121,8 +121,6 @@ fn slide_switches(model: Model, base: Counterexample) -> Counterexample {
 
   var latest = copy base, at = 0
   while at < latest.run.steps.size {
-    invariant comes_from(latest.run, base.run)
-
     if moves.delay_switch(latest.run, at) is some(move) {
       if Shared.best_cost() != base.cost { break }
       if attempt(model, latest, move) is some(found) {

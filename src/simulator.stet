@@ -159,26 +159,10 @@ pub fn Simulator.step(edit self, thread: Size) {
   could_continue = state.can_run(@operations, @memory)
   @steps.push(Step { thread, operation, access, could_continue })
 
+  // This step is the one that the thread's state stood for until now.
   spec before = old @steps
   spec taken = @steps[before.size]
-  prove @steps[..before.size] == before
-  prove every at in 0..before.size { @steps[..=at] == before[..=at] }
-  prove every at in 0..before.size {
-    if next_step(before, at) is some(known) { next_step(@steps, at) == known }
-  }
-
-  prove every at in 0..before.size {
-    if next_step(before, at) is none and before[at].thread != thread {
-      next_step(@steps, at) is none
-    }
-  }
-
-  prove every at in 0..before.size {
-    if next_step(before, at) is none and before[at].thread == thread {
-      next_step(@steps, at) == taken
-    }
-  }
-
+  proof one_more_step(before, taken)
   prove every at in 0..before.size {
     (old @threads)[thread].could_follow(before[..=at], @model, @operations)
       == not must_wait(before[..=at], taken)

@@ -43,21 +43,6 @@ proof fn order_before_is_found(
   claim has_order_before(capacity, items, entries, moment)
 }
 
-proof fn example_is_found(
-  capacity: Int,
-  items: [Int],
-  entries: [Entry],
-  violation: Violation,
-  order: [Entry],
-) {
-  require entries.size <= 1 << 48, is_permutation(order, entries)
-  require is_plain_answer(capacity, violation.items, violation.culprit.call, violation.expected)
-  require violation.expected != violation.culprit.answer
-  require explains_before(capacity, items, order, violation.culprit.ended)
-  require holds_at(capacity, items, order, violation.culprit, violation.items)
-  claim has_example(capacity, items, entries, violation)
-}
-
 proof fn extend_order(capacity: Int, items: [Int], entries: [Entry], at: Int) {
   require entries.size <= 1 << 48, is_first(entries, at)
 
@@ -76,7 +61,6 @@ proof fn extend_order(capacity: Int, items: [Int], entries: [Entry], at: Int) {
     }
   } by {
     goes_in_front(entries, at, rest)
-    order_is_found(capacity, items, entries, [entry] + rest)
   }
 }
 
@@ -108,7 +92,6 @@ proof fn extend_example(
     }
   } by {
     goes_in_front(entries, at, rest)
-    example_is_found(capacity, items, entries, violation, [entry] + rest)
   }
 }
 
@@ -137,7 +120,6 @@ proof fn start_example(
     }
   } by {
     goes_in_front(entries, at, rest)
-    example_is_found(capacity, items, entries, violation, [entry] + rest)
   }
 }
 
@@ -180,9 +162,7 @@ proof fn nothing_to_explain(capacity: Int, items: [Int], entries: [Entry], momen
   decreases entries.size
   claim has_order_before(capacity, items, entries, moment)
 
-  if entries.is_empty() {
-    order_before_is_found(capacity, items, entries, moment, entries)
-  } else {
+  if not entries.is_empty() {
     at = first_to_end(entries)
     after = plain_items(capacity, items, entries[at].call)
     nothing_to_explain(capacity, after, entries.without(at), moment)
@@ -192,7 +172,6 @@ proof fn nothing_to_explain(capacity: Int, items: [Int], entries: [Entry], momen
         has_order_before(capacity, items, entries, moment)
       }
     } by {
-      goes_in_front(entries, at, rest)
       order_before_is_found(capacity, items, entries, moment, [entries[at]] + rest)
     }
   }
@@ -219,25 +198,6 @@ proof fn order_is_enough(capacity: Int, items: [Int], entries: [Entry], moment: 
   }
 }
 
-proof fn example_is_enough(
-  capacity: Int,
-  items: [Int],
-  entries: [Entry],
-  violation: Violation,
-  moment: Int,
-) {
-  require has_example(capacity, items, entries, violation), moment <= violation.culprit.ended
-  claim has_order_before(capacity, items, entries, moment)
-
-  prove every order: List<Entry> {
-    if explains_before(capacity, items, order, violation.culprit.ended) {
-      explains_before(capacity, items, order, moment)
-    }
-  } by {
-    explains_earlier(capacity, items, order, moment, violation.culprit.ended)
-  }
-}
-
 proof fn culprit_is_an_entry(capacity: Int, items: [Int], entries: [Entry], violation: Violation) {
   require has_example(capacity, items, entries, violation)
   claim entries.has(violation.culprit)
@@ -256,13 +216,12 @@ proof fn held_at_an_entry(capacity: Int, items: [Int], order: [Entry], entry: En
   claim order.has(entry)
 }
 
-proof fn stays_unexplained(capacity: Int, items: [Int], moment: Int, later: Int) {
-  require moment <= later
+proof fn stays_unexplained(capacity: Int, items: [Int], end: Int, later_end: Int) {
   claim every order: List<Entry> {
-    if explains_before(capacity, items, order, later) {
-      explains_before(capacity, items, order, moment)
+    if end <= later_end and explains_before(capacity, items, order, later_end + 1) {
+      explains_before(capacity, items, order, end + 1)
     }
   } by {
-    explains_earlier(capacity, items, order, moment, later)
+    explains_earlier(capacity, items, order, end + 1, later_end + 1)
   }
 }

@@ -45,3 +45,18 @@ spec fn Thread.could_follow(self, done: [Step], model: Model, operations: [Opera
 spec fn EndState.matches(self, end: End, is_held_now: Bool) -> Bool {
   @is_locked == is_held_now and (end.sync is :lock or not @is_locked)
 }
+
+// A new step only becomes the next step of its own thread's latest.
+proof fn one_more_step(before: [Step], taken: Step) {
+  spec after = before + [taken]
+  claim every at in 0..before.size { after[..=at] == before[..=at] }
+  claim every at in 0..before.size {
+    if next_step(before, at) is none and before[at].thread == taken.thread {
+      next_step(after, at) == taken
+    } else {
+      next_step(after, at) == next_step(before, at)
+    }
+  }
+
+  prove after[..before.size] == before
+}
