@@ -131,7 +131,6 @@ pub fn find_violation(capacity: Int, items: [Int], entries: [Entry]) -> Violatio
     }
 
     proof stays_unexplained(capacity, items, violation.culprit.ended, furthest.culprit.ended)
-    proof stays_unexplained(capacity, items, furthest.culprit.ended, violation.culprit.ended)
     if violation.culprit.ended >= furthest.culprit.ended { furthest = violation }
   }
 

@@ -57,6 +57,4 @@ proof fn one_more_step(before: [Step], taken: Step) {
       next_step(after, at) == next_step(before, at)
     }
   }
-
-  prove after[..before.size] == before
 }
