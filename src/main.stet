@@ -80,8 +80,9 @@ fn run_shrink(model: Model, take recorded: Run, options: ShrinkOptions) -> Text 
     :undecided => fail Failure.undecided("the history has too many possible orders to check")
   }
 
+  recorded_cost = start.cost
   outcome = shrink(model, start, options.workers else cores.count())
-  report(model, outcome.smallest, start.cost, outcome.candidates)
+  report(model, outcome.smallest, recorded_cost, outcome.candidates)
 }
 
 fn run_stress(model: Model, options: StressOptions) -> Text {

@@ -17,17 +17,20 @@ pub spec fn comes_from(run: Run, original: Run) -> Bool {
   run.threads == original.threads and keeps_order(run.operations, original.operations)
 }
 
-pub fn is_from(run: Run, original: Run) -> Bool {
-  claim if result { comes_from(run, original) }
+// Checks `comes_from`, given just these parts of the original.
+pub fn is_from(run: Run, threads: [Text], operations: [Operation]) -> Bool {
+  claim if result {
+    run.threads == threads and keeps_order(run.operations, operations)
+  }
 
   var matched = 0
-  for at, operation in original.operations {
-    invariant keeps_order(run.operations[..matched], original.operations[..at])
+  for at, operation in operations {
+    invariant keeps_order(run.operations[..matched], operations[..at])
 
     if run.operations.get(matched) == operation { matched += 1 }
   }
 
-  matched == run.operations.size and run.threads == original.threads
+  matched == run.operations.size and run.threads == threads
 }
 
 // So no number of moves can do what a single one can't.

@@ -1,8 +1,9 @@
 import ./samples { replay_text, unguarded }
 
 fn is_from_text(text: Str) -> Bool {
-  original = "thread A: enqueue 1, dequeue, enqueue 2, enqueue 1\nthread B: dequeue"
-  is_from(replay_text(unguarded, text), replay_text(unguarded, original))
+  original =
+    replay_text(unguarded, "thread A: enqueue 1, dequeue, enqueue 2, enqueue 1\nthread B: dequeue")
+  is_from(replay_text(unguarded, text), original.threads, original.operations)
 }
 
 test is_from_text {

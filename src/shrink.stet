@@ -24,13 +24,16 @@ locked port Shared = Board {
   is_done,
 }
 
-pub fn shrink(model: Model, start: Counterexample, worker_count: WorkerCount) -> Outcome {
+pub fn shrink(model: Model, take start: Counterexample, worker_count: WorkerCount) -> Outcome {
   // The result is the best as it stands once every worker has stopped.
   claim before read_outcome() { run_workers returned _ }
   claim last read_outcome returned latest and result == latest
 
-  claim comes_from(result.smallest, start.run)
-  claim not start.cost.is_below(result.smallest.cost())
+  claim comes_from(result.smallest, (old start).run)
+  claim not (old start).cost.is_below(result.smallest.cost())
+
+  // Only these are kept, since a long recording's steps take far more memory.
+  (threads, operations, cost) = (copy start.run.threads, copy start.run.operations, start.cost)
 
   changed = tasks.Notify.new()
   outcome = with Shared = Board(start, worker_count, changed) {
@@ -40,7 +43,7 @@ pub fn shrink(model: Model, start: Counterexample, worker_count: WorkerCount) ->
 
   // The workers and the board are each proved to keep to this, but a proof can't follow a value
   // from one core to another.
-  if not is_from(outcome.smallest, start.run) or start.cost.is_below(outcome.smallest.cost()) {
+  if not is_from(outcome.smallest, threads, operations) or cost.is_below(outcome.smallest.cost()) {
     panic("each best comes from an earlier one, and is smaller")
   }
 

@@ -163,7 +163,7 @@ fn interleave_workers(model: Model, start: Counterexample) {
 
     best = Shared.best()
     expect not Log.lines.is_empty()
-    expect is_from(best.run, start.run)
+    expect is_from(best.run, start.run.threads, start.run.operations)
     expect_fully_shrunk(model, best.run)
 
     // Each of the result's moves was handed out once, and so was its slide.
