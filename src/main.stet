@@ -73,6 +73,10 @@ fn run_shrink(model: Model, take recorded: Run, options: ShrinkOptions) -> Text 
       and not (old recorded).cost().is_below(reported.cost())
   }
 
+  claim before report(_, _, _, counts) {
+    last shrink returned outcome and counts == outcome.candidates
+  }
+
   start = match board.judge(model, recorded, :full) {
     :violated(counterexample) => counterexample
     :linearizable =>

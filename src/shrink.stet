@@ -56,6 +56,7 @@ fn run_workers(model: Model, worker_count: WorkerCount, changed: tasks.Notify) {
 
 fn read_outcome() -> Outcome {
   claim last Shared.best() returned best and result.smallest == best.run
+  claim last Shared.candidates() returned counts and result.candidates == counts
 
   Outcome { smallest: Shared.best().run, candidates: Shared.candidates() }
 }

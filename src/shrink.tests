@@ -95,6 +95,25 @@ test "each move of a schedule that can't shrink is tried once, by any number of 
   expect Log.lines.is_empty()
 }
 
+// A worker that left sooner wouldn't be there to help with the next best.
+test "the search isn't done until every worker is idle on the same best" {
+  start = failing_start(0, 16)
+  smallest = shrink(unguarded, start, 1).smallest
+  :violated(better) = board.judge(unguarded, smallest, :quick) else panic("the result fails")
+  var state = Board(start, 3, tasks.Notify.new())
+  for _ in 0..2 { state.go_idle(start.cost) }
+  expect not state.is_done()
+
+  expect state.offer(better, 0)
+  state.go_idle(start.cost)
+  for _ in 0..3 {
+    expect not state.is_done()
+    state.go_idle(better.cost)
+  }
+
+  expect state.is_done()
+}
+
 // The dequeue of D stalls until the head has wrapped around. Meanwhile P and C take turns more
 // often than the queue's capacity requires.
 test "sliding the switches later leaves fewer of them" {
