@@ -15,8 +15,12 @@
 2. The shared best is only replaced by a schedule with fewer operations, or as many operations and
    fewer preemptions. It never grows, and never flips between equals.
 3. A preemption is a switch away from a thread that could still have run, and nothing else is.
-4. Every candidate keeps each thread's operations in their original order.
+4. Every candidate keeps each thread's operations in their original order. So the reported
+   operations are the recording's, with none or some left out.
 5. The search ends, and only when every move has been tried on the schedule that it reports.
+   Sliding all the switches later, one after another, counts as one move.
+6. The printed report reads back as the shared best, and the order that its last line speaks of
+   exists.
 
 ## Other rules
 - An operation starts at its first step and ends at its last, so waiting for a lock isn't part of it.

@@ -70,22 +70,46 @@ sequentially consistent. This is examples/aba.json:
 run with no more preemptions.
 
 ## What's proved
-- No sequential order of a plain queue explains the history that comes of replaying the reported
-  schedule. That's checked on every run: the schedule's text is parsed and replayed from scratch,
-  and judged by an exhaustive search that's proved to miss no order.
-- The shared best is replaced exactly when a failing candidate that's offered has fewer operations,
-  or as many and fewer preemptions.
-- A run's preemption count is the number of switches after a step whose thread, by the simulator's
-  account, could still run.
-- Each candidate's operations are those of the run that it came from, in the same order, with none
-  or some left out.
+The proofs are about calls that return. They don't show that the search ends, or that it gets far.
+
+- **Histories.** A run's history has each of its operations once and nothing else. Each thread makes
+  its calls in the order of its list, one at a time, and each call is timed from its first step to
+  its last. A replay starts with exactly the steps that its schedule gives.
+- **Preemptions.** A run's count is the number of switches away from a thread that had another step
+  to take, unless that step takes a lock that was held at the switch. This goes by the finished
+  run's own steps. No step takes a lock that's held.
+- **The shared best** is replaced exactly when a candidate that's offered has fewer operations, or as
+  many and fewer preemptions, and nothing else changes it. The result is the best as it stands once
+  the workers have stopped.
+- **Order.** Whatever a worker offers, after one move or a whole slide, has the operations of a best
+  that it was given, in the same order, with none or some left out. So each thread's calls in its
+  history are in their old order too.
+- **Undecided candidates.** A run only counts as failing if the workers' checker rejects it. A
+  candidate that the checker gives up on is counted, and goes no further.
+- **The exhaustive search** finds a violation exactly when no sequential order explains a history.
+  No order explains the culprit's answer along with those given before it. Some order does explain
+  those earlier answers, and in it the culprit finds the items, and would get the answer, that the
+  search hands to the report for its last line.
+
+## What's checked on every run
+It's proved that `shrink` only prints a report that has passed these checks. That they pass is only
+tested, and if one failed, the program would panic.
+
+- The very text that's printed, parsed and replayed from scratch, gives a history that no sequential
+  order of a plain queue explains. The exhaustive search is the judge.
+- That replay has the same steps, history and size as the workers' best.
+- The best's operations are the recording's, in the same order, with none or some left out, and it's
+  no larger than the recording. A proof can't follow a value from one core to another, so this joins
+  what's proved of each worker to what's proved of the shared best.
 
 ## What's only tested
-- The simulator, including which threads can run and that each makes its calls in order, and the
-  reading and printing of files and reports.
-- The workers' faster checker, against the exhaustive one, and the choice of the operation to blame,
-  against trying every permutation.
-- That the workers stop, and only when no move improves on the result, in simulated interleavings.
+- The queue's algorithm: what each step reads and writes, when it locks, and what it answers.
+- Reading models and schedules. "Parsed" above means by this program's own parser.
+- The report's layout and wording, and the exit codes.
+- The workers' faster checker, against the exhaustive one.
+- That the workers stop, and only when no move or slide improves on the result. That's tried on
+  generated designs. In simulated interleavings it's tried on four, which between them have locks,
+  compare-and-swap and counters that wrap.
 
 ## Limits
 The result is a local minimum, so a smaller schedule may exist.
@@ -95,4 +119,5 @@ needs about 1.4 GB. A result that can't get below thousands of operations is slo
 worst that was measured took 34 s for 2,049.
 
 Checking a history is exponential at worst. The workers' checker gives up on a very hard one, and the
-report counts any such candidates. Giving each enqueue its own value makes that far less likely.
+report counts any such candidates. It uses about 1 GB before it gives up on a recording. Giving each
+enqueue its own value makes that far less likely.
