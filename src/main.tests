@@ -125,3 +125,22 @@ test "the number of workers is checked" with scenarios {
     expect run_command("shrink early-claim.json in --workers {each(0, 257)}").exit_code == 2
   })
 }
+
+// D stalls until the head has wrapped around, and then gets a value that C has already had. C is
+// switched out in the middle of a dequeue in each lap, which costs no more than between two.
+test "a result in which operations overlap in every lap is reported" with scenarios {
+  with_tool(() => {
+    ends = `"enqueue": {"sync": "lock"}, "dequeue": {"sync": "cas"}`
+    write_file("wraps.json", "\{\"capacity\": 2, \"counters_wrap_at\": 64, {ends}}")
+
+    var text = "thread D: dequeue\n"
+    for value in 1..=64 { text.add("thread P: enqueue {value}\nthread C: dequeue\n") }
+    text.add("run P 12\nrun D 3\nrun C 9\n" + "run P 12\nrun C 8\n".repeat(30))
+    write_file("recorded", text + "run P 12\nrun C 7\nrun D 1\n")
+
+    shrunk = run_command("shrink wraps.json recorded --workers 1")
+    expect shrunk.exit_code == 0
+    expect shrunk.stdout.contains("# Smallest: 129 operations, 63 preemptions\n")
+    expect shrunk.stdout.contains("No sequential order explains D's dequeue -> 1,")
+  })
+}
