@@ -1,5 +1,5 @@
 import random
-import ./histories { dequeue, doubtful_history, enqueue }
+import ./histories { correct_history, dequeue, doubtful_history, enqueue }
 
 expect find_violation(1, [], []) is none
 
@@ -80,4 +80,21 @@ test "an enqueue isn't blamed for the room that a faulty dequeue made" {
 test "of two that end together, the one that can't be explained is blamed" {
   wrong = dequeue(:garbage, 0, 1)
   expect find_violation(1, [], [dequeue(:empty, 0, 1), wrong])?.culprit == wrong
+}
+
+// The workers may leave any number of overlaps in a result, so the time mustn't multiply with each.
+test "a late fault is found in a long history, if few operations overlap at once" (seed: u64) {
+  var rng = random.new(seed)
+  (capacity, size, reach) = (rng.between(1, 3), 120, rng.between(1, 2))
+  var entries = correct_history(edit rng, capacity, size, reach, each(2, size))
+
+  // One thread stalls from start to end. An operation that takes longer is no harder to explain.
+  end = size + 2 * reach
+  edit stalled = entries[rng.below(size)]
+  stalled = Entry { ..stalled, started: 0, ended: end }
+  rng.shuffle(edit entries)
+  expect find_violation(capacity, [], entries) is none
+
+  wrong = dequeue(:garbage, end + 1, end + 2)
+  expect find_violation(capacity, [], entries + [wrong])?.culprit == wrong
 }
