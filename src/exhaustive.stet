@@ -1,5 +1,5 @@
-// Judges a history by trying every sequential order. That's slow if many operations overlap, but
-// it's proved to miss none, so it has the last word on the schedule that's reported.
+// Judges a history by trying every sequential order. That's slow if many operations overlap at
+// once, but it's proved to miss none, so it has the last word on the schedule that's reported.
 part proofs/exhaustive
 
 import ./history {
@@ -61,9 +61,44 @@ pub fn find_violation(capacity: Int, items: [Int], entries: [Entry]) -> Violatio
     has_order(capacity, items, entries)
   }
 
+  var dead_ends = DeadEnds()
+  found = search(capacity, items, entries, edit dead_ends)
+  proof if found is some(violation) { blame_is_enough(capacity, items, entries, violation.culprit) }
+  found
+}
+
+// A point at which more than one of the entries that are left may come next.
+type Fork { items: List<Int>, entries: List<Entry> }
+
+// Operations that overlap often lead to the same fork in either order. If it were searched again,
+// each overlap in a history would double the time.
+type DeadEnds = Map<Fork, Violation>
+
+spec fn are_right(capacity: Int, dead_ends: DeadEnds) -> Bool {
+  every fork, violation in dead_ends {
+    is_to_blame(capacity, fork.items, fork.entries, violation.culprit)
+      and has_example(capacity, fork.items, fork.entries, violation)
+  }
+}
+
+fn search(capacity: Int, items: [Int], entries: [Entry], edit dead_ends: DeadEnds) -> Violation? {
+  proved require are_right(capacity, dead_ends)
+  claim are_right(capacity, dead_ends)
+  claim if result is some(violation) {
+    is_to_blame(capacity, items, entries, violation.culprit)
+      and has_example(capacity, items, entries, violation)
+  } else {
+    has_order(capacity, items, entries)
+  }
+
   // Nothing that starts after `due` has ended may come before it.
   proof if entries.is_empty() { order_is_found(capacity, items, entries, entries) }
   due = entries.min_by(entry => entry.ended) else return none
+
+  // The points between forks aren't kept, since a stalled enqueue makes far too many of them.
+  is_fork = entries.count(entry => entry.started <= due.ended) > 1
+  if is_fork and dead_ends.get(Fork { items, entries }) is some(known) { return known }
+
   var furthest = Violation {
     culprit: due,
     items,
@@ -73,6 +108,7 @@ pub fn find_violation(capacity: Int, items: [Int], entries: [Entry]) -> Violatio
   proof if furthest.expected != due.answer { due_has_example(capacity, items, entries, furthest) }
 
   for at, entry in entries {
+    invariant are_right(capacity, dead_ends)
     invariant every order: List<Entry> {
       if is_permutation(order, entries) and entries[..at].has(order[0]) {
         not explains_before(capacity, items, order, furthest.culprit.ended + 1)
@@ -83,11 +119,6 @@ pub fn find_violation(capacity: Int, items: [Int], entries: [Entry]) -> Violatio
       or (furthest.culprit == due
         and not entries[..at].has(due)
         and due.answer == plain_answer(capacity, items, due.call))
-    invariant every order: List<Entry> {
-      if is_permutation(order, entries) and entries[..at].has(order[0]) {
-        not explains(capacity, items, order)
-      }
-    }
 
     if entry.started > due.ended { continue }
 
@@ -98,7 +129,7 @@ pub fn find_violation(capacity: Int, items: [Int], entries: [Entry]) -> Violatio
 
     var rest = copy entries
     rest.remove(at)
-    later = find_violation(capacity, items_after(items, entry.call, expected), rest)
+    later = search(capacity, items_after(items, entry.call, expected), rest, edit dead_ends)
     prove rest == entries.without(at)
     proof extend_order(capacity, items, entries, at)
     proof if later is some(found) { extend_example(capacity, items, entries, at, found) }
@@ -124,7 +155,7 @@ pub fn find_violation(capacity: Int, items: [Int], entries: [Entry]) -> Violatio
 
     prove every order: List<Entry> {
       if is_permutation(order, entries) and order[0] == entry {
-        not explains(capacity, items, order)
+        not explains_before(capacity, items, order, violation.culprit.ended + 1)
       }
     } by {
       rests_match(order, entries, at)
@@ -134,6 +165,7 @@ pub fn find_violation(capacity: Int, items: [Int], entries: [Entry]) -> Violatio
     if violation.culprit.ended >= furthest.culprit.ended { furthest = violation }
   }
 
+  if is_fork { dead_ends[Fork { items, entries }] = furthest }
   furthest
 }
 

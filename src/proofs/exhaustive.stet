@@ -225,3 +225,14 @@ proof fn stays_unexplained(capacity: Int, items: [Int], end: Int, later_end: Int
     explains_earlier(capacity, items, order, end + 1, later_end + 1)
   }
 }
+
+proof fn blame_is_enough(capacity: Int, items: [Int], entries: [Entry], culprit: Entry) {
+  require is_to_blame(capacity, items, entries, culprit)
+  claim every order: List<Entry> {
+    if is_permutation(order, entries) { not explains(capacity, items, order) }
+  } by {
+    if explains(capacity, items, order) {
+      explains_earlier(capacity, items, order, culprit.ended + 1, culprit.ended + 1)
+    }
+  }
+}
