@@ -20,6 +20,13 @@ test "it agrees with the exhaustive search on made-up histories" (seed: u64) {
   }
 }
 
+// Nothing else checks a recording that this calls linearizable.
+test "it agrees with the exhaustive search on longer histories" (seed: u64) {
+  var rng = random.new(seed)
+  capacity = rng.between(1, 4)
+  expect_agreement(capacity, doubtful_history(edit rng, capacity, 60))
+}
+
 test "it agrees with the exhaustive search on simulated runs" (
   seed: u64,
   tail_end: End,
