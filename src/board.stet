@@ -55,8 +55,12 @@ pub type Board {
   // The best is the start, or else one that was offered.
   claim every method except [offer] { @best_so_far == old @best_so_far }
 
+  // No count is lost, even when the best is replaced.
+  claim every method except [count_tried, count_undecided] { @counts == old @counts }
+
 pub fn Board.new(take start: Counterexample, worker_count: Int, changed: tasks.Notify) -> Board {
   claim result.best() == old start
+  claim result.candidates() == Counts { tried: 0, undecided: 0 }
 
   Board { best_so_far: start, worker_count, changed }
 }
@@ -71,9 +75,19 @@ pub fn Board.best_cost(self) -> Cost { @best_so_far.cost }
 
 pub fn Board.candidates(self) -> Counts { @counts }
 
-pub fn Board.count_tried(edit self) { @counts.tried += 1 }
+pub fn Board.count_tried(edit self) {
+  claim @candidates().tried == (old @counts).tried + 1
+  claim @candidates().undecided == (old @counts).undecided
 
-pub fn Board.count_undecided(edit self) { @counts.undecided += 1 }
+  @counts.tried += 1
+}
+
+pub fn Board.count_undecided(edit self) {
+  claim @candidates().undecided == (old @counts).undecided + 1
+  claim @candidates().tried == (old @counts).tried
+
+  @counts.undecided += 1
+}
 
 // Hands out each of the best's moves once. Returns none when they've run out, or `base` is no
 // longer the best.
