@@ -7,7 +7,18 @@
 - SPEC.md gives no format for a recorded schedule, so README.md defines one. No stress run writes
   that format yet, so this program has one of its own.
 - "The smallest schedule" is taken to be the smallest that the search finds. No single move makes
-  it smaller, but a smaller one may exist.
+  it smaller, but a smaller one may exist. In particular, a switch is only delayed as part of a
+  slide, so delaying one alone might save a preemption, though no such case has been seen.
+- Should a recording that's cut short be refused? Here the steps that are missing are run with no
+  preemptions and no warning, so a file that has lost its last lines can be called linearizable.
+  Refusing it would also refuse a schedule that's written by hand and stops at the fault.
+- May the values in a recording be changed? Here they're kept, and with a long queue and only a few
+  different values, the checker can give up (exit code 4). The queue never looks at a value, so
+  each enqueue could be given its own, but the report would no longer have the recording's.
+- Should `stress` say when it has passed over a run that it couldn't decide? Here it doesn't, so
+  "no failure" could hide one, though no such run has been seen.
+- Do results of thousands of operations matter? Here they take minutes (README.md's Limits), since
+  the proved check tries an operation that stalls in every place that it could have taken effect.
 
 ## Rules that must always hold
 1. The schedule that I'm given, replayed from scratch, still has a history that no sequential

@@ -70,7 +70,8 @@ sequentially consistent. This is examples/aba.json:
 run with no more preemptions.
 
 ## What's proved
-The proofs are about calls that return. They don't show that the search ends, or that it gets far.
+The proofs are about calls that return. They don't show that the search or the last check ends, or
+that the search gets far.
 
 - **Histories.** A run's history has each of its operations once and nothing else. Each thread makes
   its calls in the order of its list, one at a time, and each call is timed from its first step to
@@ -106,7 +107,9 @@ tested, and if one failed, the program would panic.
 - The queue's algorithm: what each step reads and writes, when it locks, and what it answers.
 - Reading models and schedules. "Parsed" above means by this program's own parser.
 - The report's layout and wording, and the exit codes.
-- The workers' faster checker, against the exhaustive one.
+- The workers' faster checker, against the exhaustive one. It alone decides that a recording doesn't
+  fail (exit code 1).
+- That the exhaustive search gets through a long history in which few operations overlap at once.
 - That the workers stop, and only when no move or slide improves on the result. That's tried on
   generated designs. In simulated interleavings it's tried on four, which between them have locks,
   compare-and-swap and counters that wrap.
@@ -115,8 +118,10 @@ tested, and if one failed, the program would panic.
 The result is a local minimum, so a smaller schedule may exist.
 
 On four cores, a recording of 100,000 operations takes up to a few seconds, and one of a million
-needs about 1.4 GB. A result that can't get below thousands of operations is slow to confirm: the
-worst that was measured took 34 s for 2,049.
+needs about 1.4 GB. A result that can't get below thousands of operations, as when a large queue has
+to overflow, is slow to reach and to confirm. Twice the operations can take eight times as long and
+four times the memory: the worst that was measured took 32 s for 2,049, and over five minutes and
+1.3 GB for 4,097.
 
 Checking a history is exponential at worst. The workers' checker gives up on a very hard one, and the
 report counts any such candidates. It uses about 1 GB before it gives up on a recording. Giving each
