@@ -85,7 +85,8 @@ test "shrink reports the schedule, its history, the culprit and the count" with 
     write_file("recorded", recording)
     expect run_command("shrink early-claim.json recorded --workers 1") == CommandResult {
       stdout: early_claim_report,
-      stderr: "info: improved operations=2 preemptions=1\n",
+      stderr: "warn: recorded stops early, after 16 steps, with 1 operation unfinished\n"
+        + "info: improved operations=2 preemptions=1\n",
     }
   })
 }
@@ -103,12 +104,29 @@ test "a report is a schedule that fails, and shrinks no further" with scenarios 
 
 test "a schedule that can't be shrunk is refused, with the reason" with scenarios {
   (text, exit_code, message) = each(
-    ("", 1, "the history is linearizable, so there's nothing to shrink"),
     (
-      "thread A: enqueue 1, dequeue",
+      "thread A: enqueue 1, dequeue\nrun A 12",
       1,
       "the history is linearizable, so there's nothing to shrink",
     ),
+    ("", 2, "in has no operations"),
+    ("# nothing was recorded\nthread A:\n", 2, "in has no operations"),
+    (
+      "thread A: enqueue 1, dequeue",
+      2,
+      "in stops early, after 0 steps, with 2 operations unfinished",
+    ),
+    (
+      "thread A: enqueue 1\nrun A 5",  // It has its answer, but still holds the lock.
+      2,
+      "in stops early, after 5 steps, with 1 operation unfinished",
+    ),
+    (
+      "thread A: dequeue\nrun A 4\n".repeat(250) + "thread B: dequeue\n".repeat(1001),
+      2,
+      "in stops early, after 1,000 steps, with 1,001 operations unfinished",
+    ),
+    ("thread A:\nrun A 1", 2, "in doesn't fit the model: at step 1, A has finished its operations"),
     ("\nthread A: push 1", 2, "in: line 2: expected `enqueue INTEGER` or `dequeue`"),
     (recording, 2, "in doesn't fit the model: at step 22, main has finished its operations"),
   )
@@ -116,6 +134,72 @@ test "a schedule that can't be shrunk is refused, with the reason" with scenario
     write_file("in", text.replace("main 8", "main 80"))
     expect run_command("shrink two-locks.json in")
       == CommandResult { exit_code, stderr: "qshrink: {message}\n" }
+  })
+}
+
+const two_pairs = "thread P: enqueue 1, enqueue 2\nthread C: dequeue, dequeue\n"
+
+test "a recording that stops before any fault is refused, and isn't called linearizable"
+    with scenarios {
+  (runs, exit_code, message) = each(
+    ("", 2, "s.txt stops early, after 0 steps, with 4 operations unfinished"),
+    ("run P 1\n", 2, "s.txt stops early, after 1 step, with 4 operations unfinished"),
+    ("run P 4\nrun C 4\n", 2, "s.txt stops early, after 8 steps, with 2 operations unfinished"),
+    (
+      "run P 4\nrun C 4\nrun P 4\nrun C 3\n",
+      2,
+      "s.txt stops early, after 15 steps, with 1 operation unfinished",
+    ),
+    (
+      "run P 4\nrun C 4\nrun P 4\nrun C 4\n",
+      1,
+      "the history is linearizable, so there's nothing to shrink",
+    ),
+  )
+  with_tool(() => {
+    write_file("s.txt", two_pairs + runs)
+    expect run_command("shrink early-claim.json s.txt --workers 1")
+      == CommandResult { exit_code, stderr: "qshrink: {message}\n" }
+  })
+}
+
+const two_pairs_report = """
+  # Recorded: 4 operations, 3 preemptions
+  # Smallest: 2 operations, 1 preemption
+  # Candidates tried: 19
+
+  thread P: enqueue 2
+  thread C: dequeue
+  run P 3
+  run C 4
+  run P 1
+
+  # step  P                   C
+  #       enqueue 2
+  #    1    load tail: 0
+  #    2    load head: 0
+  #    3    cas tail 0 to 1
+  #       ... preempted
+  #  4-7                      dequeue -> garbage (!)
+  #    8    write slot 0 = 2
+  #       -> ok
+
+  # (!) No sequential order explains C's dequeue -> garbage, at steps 4-7.
+  # In an order that explains the earlier answers, a plain queue holds [2] and answers 2.
+
+  """
+
+test "a recording that stops at the fault is shrunk, with a warning" with scenarios {
+  (last_run, warning) = each(
+    ("", "warn: ./my s.txt stops early, after 15 steps, with 1 operation unfinished\n"),
+    ("run P 1\n", ""),
+  )
+  with_tool(() => {
+    write_file("my s.txt", "{two_pairs}run P 4\nrun C 4\nrun P 3\nrun C 4\n{last_run}")
+    expect run_command("shrink early-claim.json './my s.txt' --workers 1") == CommandResult {
+      stdout: two_pairs_report,
+      stderr: "{warning}info: improved operations=2 preemptions=1\n",
+    }
   })
 }
 

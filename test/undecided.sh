@@ -25,8 +25,18 @@ END
   printf '%s\n' 'thread C: dequeue, dequeue' 'run A 3' 'run B 8' 'run C 8' 'run A 1'
 } > recorded
 
-code=0
-"$PROGRAM" shrink model.json recorded > report 2> log || code=$?
-test "$code" = 4
-test ! -s report
-test "$(cat log)" = 'qshrink: the history has too many possible orders to check'
+# Shrinks the file $1, and expects exit code 4 and just the lines that follow on standard error.
+expect_undecided() {
+  code=0
+  "$PROGRAM" shrink model.json "$1" > report 2> log || code=$?
+  test "$code" = 4
+  test ! -s report
+  shift
+  printf '%s\n' "$@" | diff - log
+}
+
+gives_up='qshrink: the history has too many possible orders to check'
+expect_undecided recorded "$gives_up"
+
+sed '$d' recorded > cut
+expect_undecided cut 'warn: cut stops early, after 659 steps, with 1 operation unfinished' "$gives_up"
