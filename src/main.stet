@@ -2,12 +2,13 @@
 import cli
 import cores
 import io
+import logging
 import system
 import ./board
 import ./history { is_unexplained }
 import ./model { Model }
 import ./ordering { comes_from }
-import ./replay { Run, is_same_run, replay }
+import ./replay { Run, gives_every_step, is_same_run, replay }
 import ./report { report }
 import ./schedule
 import ./shrink { WorkerCount, shrink }
@@ -100,6 +101,25 @@ fn run_stress(model: Model, options: StressOptions) -> Text {
 fn run_command_line(command: Command) {
   claim if succeeds and command is :shrink(_, _, _) {
     last run_shrink returned text and io.printed() == text
+  }
+
+  // A queue never passes on steps that weren't recorded, or on no operations at all.
+  claim if command is :shrink(_, _, _) and fails Failure.nothing_fails(_) {
+    last read_model returned model
+      and last io.read_text returned source
+      and schedule.parse(source) returns recorded
+      and replay(model, recorded) returns run
+      and not recorded.operations.is_empty()
+      and gives_every_step(recorded, run)
+  }
+
+  // A report comes with one warning if it rests on such steps, and otherwise with none.
+  claim if command is :shrink(_, _, _) and succeeds {
+    last read_model returned model
+      and last io.read_text returned source
+      and schedule.parse(source) returns recorded
+      and replay(model, recorded) returns run
+      and logging.warn.calls.size == if gives_every_step(recorded, run) { 0 } else { 1 }
   }
 
   output = match command {

@@ -1,7 +1,13 @@
 // These tests run the real main on a simulated machine.
+import json
+import random
 import server/scenarios { CommandResult, run_command, write_file }
 import ./checker
+import ./exhaustive
+import ./model { End }
 import ./samples
+import ./schedule { Burst, Schedule }
+import ./simulator { Simulator }
 
 const early_claim: [u8] = embed "../examples/early-claim.json"
 const two_locks: [u8] = embed "../examples/two-locks.json"
@@ -199,6 +205,49 @@ test "a recording that stops at the fault is shrunk, with a warning" with scenar
     expect run_command("shrink early-claim.json './my s.txt' --workers 1") == CommandResult {
       stdout: two_pairs_report,
       stderr: "{warning}info: improved operations=2 preemptions=1\n",
+    }
+  })
+}
+
+fn shrink_text(text: Str) -> CommandResult {
+  write_file("in", text)
+  run_command("shrink drawn.json in --workers 1")
+}
+
+// Each cut is compared with the file that also gives the steps that `shrink` would make up.
+test "wherever a recording is cut, no answer silently rests on steps that it didn't give" (
+  seed: u64,
+  enqueue: End,
+  dequeue: End,
+) with scenarios {
+  var rng = random.new(seed)
+  drawn = Model { capacity: 2, enqueue, dequeue }
+  run = samples.random_run(edit rng, drawn, 1 + rng.below(6))
+  with_tool(() => {
+    write_file("drawn.json", json.encode(drawn))
+
+    var simulator = Simulator(drawn, run.threads.size, run.operations)
+    var cut = Schedule { threads: run.threads, operations: run.operations }
+    for given, step in run.steps {
+      unfinished = run.operations.size - simulator.history.size
+      words = "in stops early, after {given.with_noun("step", "steps")}, "
+        + "with {unfinished.with_noun("operation", "operations")} unfinished\n"
+
+      finished = samples.replay_text(drawn, cut.to_text())
+      whole = shrink_text(finished.schedule().to_text())
+      expect not whole.stderr.contains("stops early")
+
+      if exhaustive.find_violation(drawn.capacity, [], finished.history) is none {
+        expect whole.exit_code == 1
+        expect shrink_text(cut.to_text())
+          == CommandResult { exit_code: 2, stderr: "qshrink: {words}" }
+      } else {
+        expect shrink_text(cut.to_text())
+          == CommandResult { stdout: whole.stdout, stderr: "warn: {words}{whole.stderr}" }
+      }
+
+      simulator.step(step.thread)
+      cut.bursts.push(Burst { thread: step.thread, steps: 1 })
     }
   })
 }

@@ -140,6 +140,11 @@ spec fn repeated(thread: Size, count: Int) -> [Size] {
   if count <= 0 { [] } else { repeated(thread, count - 1) + [thread] }
 }
 
+// Whether the run takes the steps that the schedule gives, and no others.
+pub spec fn gives_every_step(schedule: Schedule, run: Run) -> Bool {
+  run.steps.map(step => step.thread) == turns(schedule.bursts)
+}
+
 // Takes exactly the schedule's steps, and then finishes any operations that are left.
 pub fn replay(model: Model, schedule: Schedule) -> Run {
   claim if succeeds {
