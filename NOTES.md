@@ -9,9 +9,6 @@
 - "The smallest schedule" is taken to be the smallest that the search finds. No single move makes
   it smaller, but a smaller one may exist. In particular, a switch is only delayed as part of a
   slide, so delaying one alone might save a preemption, though no such case has been seen.
-- Should a recording that's cut short be refused? Here the steps that are missing are run with no
-  preemptions and no warning, so a file that has lost its last lines can be called linearizable.
-  Refusing it would also refuse a schedule that's written by hand and stops at the fault.
 - May the values in a recording be changed? Here they're kept, and with a long queue and only a few
   different values, the checker can give up (exit code 4). The queue never looks at a value, so
   each enqueue could be given its own, but the report would no longer have the recording's.
@@ -32,6 +29,9 @@
    Sliding all the switches later, one after another, counts as one move.
 6. The printed report reads back as the shared best, and the order that its last line speaks of
    exists.
+7. `shrink` only tells me that a history is linearizable when my file has operations and gives every
+   one of their steps.
+8. Whenever a report rests on steps that my file didn't give, I'm warned, and never otherwise.
 
 ## Other rules
 - An operation starts at its first step and ends at its last, so waiting for a lock isn't part of it.
@@ -42,6 +42,8 @@
 - The shrunk schedule may fail in a different way from the recorded one. Any history that isn't
   linearizable counts.
 - An operation is never moved to another thread, even if that would save a preemption.
+- A line that can't be read, or a step that doesn't fit the model, is reported in place of a
+  schedule's stopping early or having no operations.
 - A dequeue from a slot that was never written gets `garbage`, which no order explains.
 - A candidate that the checker can't decide is never taken as the best. `stress` passes over a run
   that it can't decide.

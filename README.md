@@ -39,8 +39,8 @@ result can differ from run to run. `stress --help` lists the options for threads
 
 | Exit code | Meaning |
 |-|-|
-| 1 | The schedule doesn't fail, or `stress` found none that does |
-| 2 | A bad option, model or schedule, or a schedule that doesn't fit the model |
+| 1 | The schedule gives every step and doesn't fail, or `stress` found none that fails |
+| 2 | A bad option or model, or a schedule that can't be read, doesn't fit the model, has no operations, or stops early and doesn't fail |
 | 3 | The output couldn't be written |
 | 4 | The recorded history has too many possible orders to check |
 
@@ -66,8 +66,17 @@ sequentially consistent. This is examples/aba.json:
 
 ## The schedule
 `thread NAME: ...` lists a thread's operations, and another line with that name adds to them.
-`run NAME N` gives it the next N steps. `#` starts a comment. If the steps stop early, the rest is
-run with no more preemptions.
+`run NAME N` gives it the next N steps. `#` starts a comment. A schedule with no operations is
+refused.
+
+A schedule stops early if any operation hasn't ended after its last `run` step, including one that
+never began. The rest is then run with no more preemptions, so one that's written by hand may stop at
+the fault. If that history is linearizable, the schedule is refused with exit code 2:
+
+    qshrink: s.txt stops early, after 8 steps, with 2 operations unfinished
+
+Otherwise `shrink` goes on as usual, after one warning on standard error, which has the same words
+with `warn:` in place of `qshrink:`.
 
 ## What's proved
 The proofs are about calls that return. They don't show that the search or the last check ends, or
@@ -76,6 +85,9 @@ that the search gets far.
 - **Histories.** A run's history has each of its operations once and nothing else. Each thread makes
   its calls in the order of its list, one at a time, and each call is timed from its first step to
   its last. A replay starts with exactly the steps that its schedule gives.
+- **Schedules that stop early.** `shrink` only says that a history is linearizable if the file has
+  operations and gives every one of their steps. A report comes with one warning if the file doesn't
+  give every step, and with none if it does.
 - **Preemptions.** A run's count is the number of switches away from a thread that had another step
   to take, unless that step takes a lock that was held at the switch. This goes by the finished
   run's own steps. No step takes a lock that's held.
@@ -107,6 +119,8 @@ tested, and if one failed, the program would panic.
 - The queue's algorithm: what each step reads and writes, when it locks, and what it answers.
 - Reading models and schedules. "Parsed" above means by this program's own parser.
 - The report's layout and wording, and the exit codes.
+- What's said of a schedule that stops early: its words and numbers, that the warning comes first, and
+  that it's also given with exit code 4.
 - The workers' faster checker, against the exhaustive one. It alone decides that a recording doesn't
   fail (exit code 1).
 - That the exhaustive search gets through a long history in which few operations overlap at once.

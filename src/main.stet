@@ -8,7 +8,7 @@ import ./board
 import ./history { is_unexplained }
 import ./model { Model }
 import ./ordering { comes_from }
-import ./replay { Run, gives_every_step, is_same_run, replay }
+import ./replay { Run, find_early_stop, gives_every_step, is_same_run, replay }
 import ./report { report }
 import ./schedule
 import ./shrink { WorkerCount, shrink }
@@ -46,9 +46,10 @@ fn read_model(file: cli.File) -> Model {
   model.parse(source) catch e { fail Failure.bad_input("{file.path()}: {e}") }
 }
 
-fn read_recording(model: Model, file: cli.File) -> Run {
+// Returns the file's run, with a message for the user if the file stops before the run does.
+fn read_recording(model: Model, file: cli.File) -> (Run, Text?) {
   claim if succeeds {
-    last io.read_text returned source and result == replay(model, schedule.parse(source))
+    last io.read_text returned source and result.0 == replay(model, schedule.parse(source))
   }
 
   text = io.read_text(file.path()) catch e { fail Failure.bad_input("{e}") }
@@ -56,14 +57,18 @@ fn read_recording(model: Model, file: cli.File) -> Run {
     fail Failure.bad_input("{file.path()}: line {e.line_number}: {e.problem.message}")
   }
 
-  replay(model, recorded) catch e {
+  run = replay(model, recorded) catch e {
     fail Failure.bad_input(
       "{file.path()} doesn't fit the model: at step {e.step_number}, {e.thread} {e.obstacle.message}"
     )
   }
+
+  if run.operations.is_empty() { fail Failure.bad_input("{file.path()} has no operations") }
+  early_stop = find_early_stop(recorded, run).map(stop => "{file.path()} {stop}")
+  (run, early_stop)
 }
 
-fn run_shrink(model: Model, take recorded: Run, options: ShrinkOptions) -> Text {
+fn run_shrink(model: Model, take recorded: Run, early_stop: Text?, options: ShrinkOptions) -> Text {
   // The report is of the workers' best, which still fails, and is the recording with some left out.
   claim if succeeds {
     replay(model, schedule.parse(result)) returns reported
@@ -78,7 +83,14 @@ fn run_shrink(model: Model, take recorded: Run, options: ShrinkOptions) -> Text 
     last shrink returned outcome and counts == outcome.candidates
   }
 
-  start = match board.judge(model, recorded, :full) {
+  judgment = board.judge(model, recorded, :full)
+  if early_stop is some(message) {
+    // Made-up steps can show that a queue fails, but not that the recorded run passed.
+    if judgment is :linearizable { fail Failure.bad_input(message) }
+    logging.warn(system.unquoted_line(message))
+  }
+
+  start = match take judgment {
     :violated(counterexample) => counterexample
     :linearizable =>
       fail Failure.nothing_fails("the history is linearizable, so there's nothing to shrink")
@@ -125,7 +137,8 @@ fn run_command_line(command: Command) {
   output = match command {
     :shrink(model_file, schedule_file, options) => {
       model = read_model(model_file)
-      run_shrink(model, read_recording(model, schedule_file), options)
+      (recorded, early_stop) = read_recording(model, schedule_file)
+      run_shrink(model, recorded, early_stop, options)
     }
     :stress(model_file, options) => run_stress(read_model(model_file), options)
   }

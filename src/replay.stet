@@ -137,7 +137,15 @@ spec fn turns(bursts: [Burst]) -> [Size] {
 }
 
 spec fn repeated(thread: Size, count: Int) -> [Size] {
+  claim result.size == max(count, 0)
+
   if count <= 0 { [] } else { repeated(thread, count - 1) + [thread] }
+}
+
+proof fn count_turns(bursts: [Burst]) {
+  claim turns(bursts).size == bursts.sum(burst => burst.steps)
+
+  if not bursts.is_empty() { count_turns(bursts[..bursts.size - 1]) }
 }
 
 // Whether the run takes the steps that the schedule gives, and no others.
@@ -178,4 +186,25 @@ pub fn replay(model: Model, schedule: Schedule) -> Run {
   }
 
   Run(schedule.threads, simulator)
+}
+
+// The steps that a schedule gives, and the operations that haven't ended by then, begun or not.
+pub data EarlyStop { steps: Int, unfinished: Size }
+
+EarlyStop is Shown {
+  fn text(self) -> Text {
+    "stops early, after {@steps.with_noun("step", "steps")}, "
+      + "with {@unfinished.with_noun("operation", "operations")} unfinished"
+  }
+}
+
+// Returns none if `run`, which is the schedule's replay, didn't have to add any steps.
+pub fn find_early_stop(schedule: Schedule, run: Run) -> EarlyStop? {
+  proved require turns(schedule.bursts).is_prefix_of(run.steps.map(step => step.thread))
+  claim (result is none) == gives_every_step(schedule, run)
+
+  proof count_turns(schedule.bursts)
+  steps = schedule.bursts.sum(burst => burst.steps)
+  if steps == run.steps.size { return none }
+  EarlyStop { steps, unfinished: run.history.count(entry => entry.ended >= steps) }
 }
