@@ -1,21 +1,7 @@
 # Notes
 
 ## Open questions
-- SPEC.md doesn't say what the model is. Here it's a ring buffer, and its configuration chooses
-  the capacity and how each end is synchronized. A queue of another shape needs new code in
-  src/simulator.stet.
-- SPEC.md gives no format for a recorded schedule, so README.md defines one. No stress run writes
-  that format yet, so this program has one of its own.
-- "The smallest schedule" is taken to be the smallest that the search finds. No single move makes
-  it smaller, but a smaller one may exist. In particular, a switch is only delayed as part of a
-  slide, so delaying one alone might save a preemption, though no such case has been seen.
-- May the values in a recording be changed? Here they're kept, and with a long queue and only a few
-  different values, the checker can give up (exit code 4). The queue never looks at a value, so
-  each enqueue could be given its own, but the report would no longer have the recording's.
-- Should `stress` say when it has passed over a run that it couldn't decide? Here it doesn't, so
-  "no failure" could hide one, though no such run has been seen.
-- Do results of thousands of operations matter? Here they take minutes (README.md's Limits), since
-  the proved check tries an operation that stalls in every place that it could have taken effect.
+None.
 
 ## Rules that must always hold
 1. The schedule that I'm given, replayed from scratch, still has a history that no sequential
@@ -41,9 +27,10 @@
   before it. Operations still under way at that point may be given any answer.
 - The shrunk schedule may fail in a different way from the recorded one. Any history that isn't
   linearizable counts.
+- A switch is only delayed as part of a slide, so delaying one alone might still save a preemption.
+- A recording's values are kept, even where the checker then gives up (exit code 4).
 - An operation is never moved to another thread, even if that would save a preemption.
 - A line that can't be read, or a step that doesn't fit the model, is reported in place of a
   schedule's stopping early or having no operations.
 - A dequeue from a slot that was never written gets `garbage`, which no order explains.
-- A candidate that the checker can't decide is never taken as the best. `stress` passes over a run
-  that it can't decide.
+- A candidate that the checker can't decide is never taken as the best.

@@ -140,3 +140,8 @@ four times the memory: the worst that was measured took 32 s for 2,049, and over
 Checking a history is exponential at worst. The workers' checker gives up on a very hard one, and the
 report counts any such candidates. It uses about 1 GB before it gives up on a recording. Giving each
 enqueue its own value makes that far less likely.
+
+`stress` passes over a run that it can't decide, and doesn't say so. Its "no failure" could hide one.
+
+A file that's cut where all the operations so far have ended, and before the `thread` lines of the
+rest, can't be told from a whole one. `stress` writes every `thread` line first.
