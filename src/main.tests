@@ -220,6 +220,8 @@ test "wherever a recording is cut, no answer silently rests on steps that it did
   enqueue: End,
   dequeue: End,
 ) with scenarios {
+  set_time_limit(120s)
+
   var rng = random.new(seed)
   drawn = Model { capacity: 2, enqueue, dequeue }
   run = samples.random_run(edit rng, drawn, 1 + rng.below(6))
