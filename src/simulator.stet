@@ -24,24 +24,31 @@ pub type Access =
 // could have taken the next step too.
 pub data Step { thread: Size, operation: Size, access: Access, could_continue: Bool }
 
-// What an operation does next. Its own counter is the one that it advances.
-type Phase = begin | load_own | load_other | use_slot | advance | unlock(Answer)
+// What an operation does next, with all that it has to remember. Its own counter is the one that it
+// advances, and `count` is what it loaded from that.
+pub type Phase =
+  | begin
+  | load_own
+  | load_other(count: Size)
+  | use_slot(count: Size)
+  | advance(count: Size, slot_answer: Answer?)  // There's an answer if it has used its slot.
+  | unlock(Answer)
 
 type Thread {
   operations: Deque<Size> = Deque(),  // The first of these is under way, or begins next.
   phase: Phase = :begin,
   started: Size = 0,
-  count: Size = 0,  // What it loaded from its own counter.
-  slot_answer: Answer = :ok,
 }
 
 // The shared memory of one end of the queue.
 type EndState { count: Size = 0, is_locked: Bool = false }
 
-type Memory {
+pub type Memory {
   ends: [EndState; 2] = [EndState {}, EndState {}],  // By Counter.
-  slots: Map<Int, Int> = Map(),                      // Only those that have been written.
+  slots: List<Int?> = [],                            // Up to the last that has been written.
 }
+
+pub fn Memory.new() -> Memory { Memory {} }
 
 pub type Simulator {
   model: Model,
@@ -129,8 +136,12 @@ pub fn Simulator.can_run(self, thread: Size) -> Bool {
 // A thread can run unless it has finished, or its next step takes a lock that's held.
 fn Thread.can_run(self, operations: [Operation], memory: Memory) -> Bool {
   next = @operations.first() else return false
-  is_locked = memory.ends[Int(own_counter(operations[next].call))].is_locked
-  not (@phase is :begin and is_locked)
+  not memory.holds_up(@phase, operations[next].call)
+}
+
+// Whether the call's next step takes a lock that's held.
+pub fn Memory.holds_up(self, phase: Phase, call: Call) -> Bool {
+  phase is :begin and @ends[Int(own_counter(call))].is_locked
 }
 
 pub fn Simulator.step(edit self, thread: Size) {
@@ -146,7 +157,7 @@ pub fn Simulator.step(edit self, thread: Size) {
   call = @operations[operation].call
   if state.phase is :begin { state.started = @steps.size }
 
-  (access, next) = @memory.perform(@model, edit state, call)
+  (access, next) = @memory.perform(@model, state.phase, call)
   match next {
     :go_to(phase) => state.phase = phase
     :finish(answer) => {
@@ -189,7 +200,7 @@ pub fn Simulator.finish(edit self) {
   }
 }
 
-type Next = go_to(Phase) | finish(Answer)
+pub type Next = go_to(Phase) | finish(Answer)
 
 fn own_counter(call: Call) -> Counter {
   if call is :dequeue { :head } else { :tail }
@@ -199,59 +210,58 @@ fn own_end(model: Model, call: Call) -> End {
   if call is :dequeue { model.dequeue } else { model.enqueue }
 }
 
-// The queue's algorithm. Makes the thread's next access, and returns it with what follows.
-fn Memory.perform(edit self, model: Model, edit state: Thread, call: Call) -> (Access, Next) {
-  claim identical(state.operations, old state.operations)
-
+// The queue's algorithm. Makes the call's next access, and returns it with what follows.
+pub fn Memory.perform(edit self, model: Model, phase: Phase, call: Call) -> (Access, Next) {
   own = own_counter(call)
   end = own_end(model, call)
 
-  match state.phase {
+  match phase {
     :begin if end.sync is :lock => {
       @ends[Int(own)].is_locked = true
       (:locked(own), :go_to(:load_own))
     }
     :begin | :load_own => {
-      state.count = @ends[Int(own)].count
-      (:loaded(own, state.count), :go_to(:load_other))
+      count = @ends[Int(own)].count
+      (:loaded(own, count), :go_to(:load_other(count)))
     }
-    :load_other => {
+    :load_other(count) => {
       other: Counter = if own is :head { :tail } else { :head }
-      count = @ends[Int(other)].count
+      other_count = @ends[Int(other)].count
       next: Next = match call {
-        :enqueue(_) if model.looks_full(count, state.count) => give(end, :full)
-        :dequeue if count == state.count => give(end, :empty)
-        else => :go_to(if end.order is :slot_first { :use_slot } else { :advance })
+        :enqueue(_) if model.looks_full(other_count, count) => give(end, :full)
+        :dequeue if other_count == count => give(end, :empty)
+        else =>
+          :go_to(if end.order is :slot_first { :use_slot(count) } else { :advance(count, none) })
       }
 
-      (:loaded(other, count), next)
+      (:loaded(other, other_count), next)
     }
-    :use_slot => {
-      slot = state.count % model.capacity
-      access: Access = if call is :enqueue(value) {
+    :use_slot(count) => {
+      slot = count % model.capacity
+      (access, answer): (Access, Answer) = if call is :enqueue(value) {
+        @slots.grow_to(slot + 1, none)
         @slots[slot] = value
-        state.slot_answer = :ok
-        :wrote(slot, value)
+        (:wrote(slot, value), :ok)
       } else {
-        state.slot_answer = if @slots.get(slot) is some(value) { :value(value) } else { :garbage }
-        :fetched(slot, state.slot_answer)
+        found: Answer = if @slots.get(slot) is some(some(value)) { :value(value) } else { :garbage }
+        (:fetched(slot, found), found)
       }
 
       (
         access,
-        if end.order is :slot_first { :go_to(:advance) } else { give(end, state.slot_answer) },
+        if end.order is :slot_first { :go_to(:advance(count, answer)) } else { give(end, answer) },
       )
     }
-    :advance => {
-      if end.sync is :cas and @ends[Int(own)].count != state.count {
-        return (:swap_failed(own, state.count), :go_to(:load_own))
+    :advance(count, slot_answer) => {
+      if end.sync is :cas and @ends[Int(own)].count != count {
+        return (:swap_failed(own, count), :go_to(:load_own))
       }
 
-      to = model.next_count(state.count)
+      to = model.next_count(count)
       @ends[Int(own)].count = to
       (
-        if end.sync is :cas { :swapped(own, state.count, to) } else { :stored(own, to) },
-        if end.order is :slot_first { give(end, state.slot_answer) } else { :go_to(:use_slot) },
+        if end.sync is :cas { :swapped(own, count, to) } else { :stored(own, to) },
+        if slot_answer is some(answer) { give(end, answer) } else { :go_to(:use_slot(count)) },
       )
     }
     :unlock(answer) => {
