@@ -1,0 +1,84 @@
+// Follows the sequential orders that could explain a history while it's being made. Only what
+// matters to the rest of the run is kept, so histories that differ often have equal `Orders`.
+import ./history { Answer, Call, plain_answer }
+
+// What an order leaves behind. It has placed every operation that has ended, and perhaps some that
+// are under way. `owed` has, by thread, the answers that those must end with.
+type Ending { items: List<Int>, owed: List<Answer?> }
+
+// The endings are sorted, and there's at least one.
+pub type Orders = possible(List<Ending>) | impossible | too_many
+
+// There can be exponentially many endings, so it gives up once they'd fill this many words.
+pub const max_words = 1 << 21
+
+pub fn Orders.new(thread_count: Size) -> Orders {
+  :possible([Ending { items: [], owed: List.filled(thread_count, none) }])
+}
+
+// What's left once the call of `thread` ends with `answer`. `under_way` has each thread's call, if
+// it has begun one, including that one.
+pub fn Orders.after(
+  self,
+  capacity: Int,
+  under_way: [Call?],
+  thread: Size,
+  answer: Answer,
+  word_limit: Int = max_words,
+) -> Orders {
+  :possible(before) = self else return self
+
+  // Any other call that's under way may go first. One that goes after it is left for later.
+  var reached = Set.of(before), kept = List<Ending>(), words = 0, at = 0
+  while at < reached.size {
+    ending = copy reached.key_at(at)
+    at += 1
+    words += ending.words()
+    if words > word_limit { return :too_many }
+
+    if ending.owed[thread] is some(owed) {
+      if owed == answer { kept.push(ending.settled(thread)) }
+      continue
+    }
+
+    for other, begun in under_way {
+      if begun is some(call) and ending.owed[other] is none {
+        reached.put(ending.placed(capacity, other, call))
+      }
+    }
+  }
+
+  kept.sort_by(ending => (ending.items, ending.owed.map(sort_key)))
+  if kept.is_empty() { :impossible } else { :possible(kept) }
+}
+
+fn sort_key(owed: Answer?) -> (Int, Int) {
+  match owed {
+    none => (0, 0)
+    some(:ok) => (1, 0)
+    some(:full) => (2, 0)
+    some(:value(value)) => (3, value)
+    some(:empty) => (4, 0)
+    some(:garbage) => (5, 0)
+  }
+}
+
+fn Ending.placed(take self, capacity: Int, thread: Size, call: Call) -> Ending {
+  answer = plain_answer(capacity, @items, call)
+  match (call, answer) {
+    (:enqueue(value), :ok) => @items.push(value)
+    (:dequeue, :value(_)) => _ = @items.remove(0)
+    else => {}
+  }
+
+  @owed[thread] = answer
+  self
+}
+
+fn Ending.settled(take self, thread: Size) -> Ending {
+  @owed[thread] = none
+  self
+}
+
+// Roughly how much memory it takes.
+fn Ending.words(self) -> Int { 12 + @items.size + 2 * @owed.size }
