@@ -69,3 +69,15 @@ pub fn random_operations(
     Operation { thread: rng.below(thread_count), call }
   })
 }
+
+// Each rising list of `size` numbers from `from` up to `count`, with the lower numbers first.
+pub fn choices(count: Int, size: Int, from: Int = 0) -> List<List<Size>> {
+  if size == 0 { return [[]] }
+
+  var all = List<List<Size>>()
+  for first in from..count {
+    for rest in choices(count, size - 1, first + 1) { all.push([Size(first)] + rest) }
+  }
+
+  all
+}
