@@ -6,6 +6,7 @@ pub type Listing {
   pub readonly operations: List<Operation>,
   pub readonly threads: List<Thread>,
   pub readonly file_positions: List<Size>,  // By number.
+  uses: Map<Call, Int>,
 }
 
 pub type Thread {
@@ -39,8 +40,10 @@ pub fn Listing.new(thread_count: Size, in_file: [Operation]) -> Listing {
     threads[thread].twin = latest.put(own.map(operation => operation.call), thread)
   }
 
-  Listing { operations, threads, file_positions }
+  Listing { operations, threads, file_positions, uses }
 }
+
+pub fn Listing.is_repeated(self, call: Call) -> Bool { @uses[call] > 1 }
 
 // The numbers of the thread's enqueues or of its dequeues, as `call` is one or the other.
 pub fn Thread.like(self, call: Call) -> [Size] {
