@@ -5,6 +5,7 @@ import ./exhaustive
 import ./history { Call }
 import ./model { End, Model, Order, Sync }
 import ./replay { Run }
+import ./schedule { Schedule }
 import ./simulator { Operation, Simulator }
 
 // Of the failing runs of just these operations, the one with the fewest preemptions, and then with
@@ -80,4 +81,25 @@ pub fn choices(count: Int, size: Int, from: Int = 0) -> List<List<Size>> {
   }
 
   all
+}
+
+// The failing candidate that the rules say to report.
+pub fn smallest_failure(model: Model, file: Schedule, max_operations: Int, max_preemptions: Int) -> Run? {
+  var numbered = List<Operation>()
+  for thread in 0..file.threads.size {
+    numbered.append(file.operations.filter(operation => operation.thread == thread))
+  }
+
+  for size in 1..=max_operations {
+    var best: Run? = none
+    for kept in choices(numbered.size, size) {
+      limit = best.map(run => run.cost().preemptions - 1) else max_preemptions
+      operations = kept.map(number => numbered[number])
+      if first_failing_run(model, file.threads, operations, limit) is some(run) { best = run }
+    }
+
+    if best is some(run) { return run }
+  }
+
+  none
 }
