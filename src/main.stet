@@ -5,18 +5,22 @@ import io
 import logging
 import system
 import ./board
+import ./explore { Limits, explore }
 import ./history { is_unexplained }
+import ./interleavings { Room }
 import ./model { Model }
 import ./ordering { comes_from }
 import ./replay { Run, find_early_stop, gives_every_step, is_same_run, replay }
 import ./report { report }
-import ./schedule
+import ./schedule { Schedule }
 import ./shrink { WorkerCount, shrink }
 import ./stress
 
 // Shrinks a thread interleaving that breaks a simulated queue's linearizability.
 type Command =
   | shrink(model: cli.File, schedule: cli.File, ShrinkOptions)  // shrink a schedule that fails
+  // find the smallest failure of its operations
+  | explore(model: cli.File, schedule: cli.File, ExploreOptions)
   | stress(model: cli.File, StressOptions)  // print a random schedule that fails
 
 Command is cli.Cli
@@ -26,6 +30,17 @@ data ShrinkOptions {
 }
 
 ShrinkOptions is cli.Cli
+
+type OperationLimit = Int where it >= 1
+type PreemptionLimit = Int where it >= 0
+
+data ExploreOptions {
+  operations: OperationLimit?,    // keep at most N operations
+  preemptions: PreemptionLimit?,  // allow at most K preemptions
+  workers: WorkerCount?,          // one for each core, unless given
+}
+
+ExploreOptions is cli.Cli { preemptions as "--preemptions K", workers as "--workers W" }
 
 data StressOptions {
   producers: Size = 2,     // threads that only enqueue
@@ -46,24 +61,31 @@ fn read_model(file: cli.File) -> Model {
   model.parse(source) catch e { fail Failure.bad_input("{file.path()}: {e}") }
 }
 
+fn read_schedule(file: cli.File) -> Schedule {
+  text = io.read_text(file.path()) catch e { fail Failure.bad_input("{e}") }
+  schedule.parse(text) catch e {
+    fail Failure.bad_input("{file.path()}: line {e.line_number}: {e.problem.message}")
+  }
+}
+
+fn refuse_if_empty(recorded: Schedule, file: cli.File) {
+  if recorded.operations.is_empty() { fail Failure.bad_input("{file.path()} has no operations") }
+}
+
 // Returns the file's run, with a message for the user if the file stops before the run does.
 fn read_recording(model: Model, file: cli.File) -> (Run, Text?) {
   claim if succeeds {
     last io.read_text returned source and result.0 == replay(model, schedule.parse(source))
   }
 
-  text = io.read_text(file.path()) catch e { fail Failure.bad_input("{e}") }
-  recorded = schedule.parse(text) catch e {
-    fail Failure.bad_input("{file.path()}: line {e.line_number}: {e.problem.message}")
-  }
-
+  recorded = read_schedule(file)
   run = replay(model, recorded) catch e {
     fail Failure.bad_input(
       "{file.path()} doesn't fit the model: at step {e.step_number}, {e.thread} {e.obstacle.message}"
     )
   }
 
-  if run.operations.is_empty() { fail Failure.bad_input("{file.path()} has no operations") }
+  refuse_if_empty(recorded, file)
   early_stop = find_early_stop(recorded, run).map(stop => "{file.path()} {stop}")
   (run, early_stop)
 }
@@ -79,8 +101,8 @@ fn run_shrink(model: Model, take recorded: Run, early_stop: Text?, options: Shri
       and not (old recorded).cost().is_below(reported.cost())
   }
 
-  claim before report(_, _, _, counts) {
-    last shrink returned outcome and counts == outcome.candidates
+  claim before report(_, _, source) {
+    last shrink returned outcome and source is :shrunk(_, counts) and counts == outcome.candidates
   }
 
   judgment = board.judge(model, recorded, :full)
@@ -99,7 +121,27 @@ fn run_shrink(model: Model, take recorded: Run, early_stop: Text?, options: Shri
 
   recorded_cost = start.cost
   outcome = shrink(model, start, options.workers else cores.count())
-  report(model, outcome.smallest, recorded_cost, outcome.candidates)
+  report(model, outcome.smallest, :shrunk(recorded_cost, outcome.candidates))
+}
+
+fn run_explore(
+  model: Model,
+  recorded: Schedule,
+  options: ExploreOptions,
+  room: Room = Room {},
+) -> Text {
+  count = recorded.operations.size
+  limits = Limits {
+    operations: min(options.operations else count, count),
+    preemptions: options.preemptions,
+  }
+
+  match explore(model, recorded, limits, options.workers else cores.count(), room) {
+    :smallest(run) => report(model, run, :explored(limits))
+    :nothing_fails => fail Failure.nothing_fails("nothing fails with {limits}")
+    :undecided =>
+      fail Failure.undecided("a candidate's history has too many possible orders to check")
+  }
 }
 
 fn run_stress(model: Model, options: StressOptions) -> Text {
@@ -139,6 +181,12 @@ fn run_command_line(command: Command) {
       model = read_model(model_file)
       (recorded, early_stop) = read_recording(model, schedule_file)
       run_shrink(model, recorded, early_stop, options)
+    }
+    :explore(model_file, schedule_file, options) => {
+      model = read_model(model_file)
+      recorded = read_schedule(schedule_file)
+      refuse_if_empty(recorded, schedule_file)
+      run_explore(model, recorded, options)
     }
     :stress(model_file, options) => run_stress(read_model(model_file), options)
   }

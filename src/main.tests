@@ -279,3 +279,345 @@ test "a result in which operations overlap in every lap is reported" with scenar
     expect shrunk.stdout.contains("No sequential order explains D's dequeue -> 1,")
   })
 }
+
+const aba: [u8] = embed "../examples/aba.json"
+const late_read = `{"capacity": 2, "enqueue": {"sync": "lock"}, "dequeue": {"sync": "cas", "order": "counter_first"}}`
+
+fn explored(model_source: [u8], text: Str, options: Str) -> CommandResult {
+  var result = CommandResult {}
+  with_tool(() => {
+    write_file("m.json", model_source)
+    write_file("s.txt", text)
+    result = run_command("explore m.json s.txt {options}")
+  })
+
+  result
+}
+
+fn cleared(count: Int) -> Text {
+  List.filled_by(count, at => "info: cleared operations={at + 1}\n").join("")
+}
+
+// This is where `shrink` stops, with the model in aba.json.
+const shrunk_aba = """
+  thread P2: enqueue 256, enqueue 258, enqueue 268, enqueue 269
+  thread C1: dequeue, dequeue, dequeue, dequeue
+  thread C2: dequeue
+  run P2 12
+  run C2 2
+  run C1 8
+  run P2 12
+  run C1 8
+  run C2 2
+  """
+
+test "explore finds 2 operations where shrink stops at 10" with scenarios {
+  end = `{"sync": "cas", "order": "counter_first"}`
+  source = "\{\"capacity\": 8, \"enqueue\": {end}, \"dequeue\": {end}}"
+  text = """
+    thread P1: enqueue 99, enqueue 122, enqueue 127, enqueue 129, enqueue 130, enqueue 131, enqueue 134, enqueue 137, enqueue 161
+    thread C2: dequeue
+    run P1 4
+    run C2 3
+    run P1 32
+    run C2 1
+    """
+  printed = """
+    # Limits: up to 10 operations and any number of preemptions
+    # Smallest: 2 operations, 1 preemption
+
+    thread P1: enqueue 99
+    thread C2: dequeue
+    run P1 3
+    run C2 4
+    run P1 1
+
+    # step  P1                   C2
+    #       enqueue 99
+    #    1    load tail: 0
+    #    2    load head: 0
+    #    3    cas tail 0 to 1
+    #       ... preempted
+    #  4-7                       dequeue -> garbage (!)
+    #    8    write slot 0 = 99
+    #       -> ok
+
+    # (!) No sequential order explains C2's dequeue -> garbage, at steps 4-7.
+    # In an order that explains the earlier answers, a plain queue holds [99] and answers 99.
+
+    """
+  expect explored(source, text, "") == CommandResult { stdout: printed, stderr: cleared(1) }
+}
+
+test "explore takes fewer operations, even if they need more preemptions" with scenarios {
+  printed = """
+    # Limits: up to 9 operations and any number of preemptions
+    # Smallest: 7 operations, 4 preemptions
+
+    thread P2: enqueue 256, enqueue 258, enqueue 268, enqueue 269
+    thread C1: dequeue, dequeue
+    thread C2: dequeue
+    run P2 14
+    run C2 1
+    run C1 4
+    run P2 6
+    run C1 4
+    run P2 4
+    run C2 1
+
+    #  step  P2                    C1              C2
+    #   1-6  enqueue 256 -> ok
+    #  7-12  enqueue 258 -> ok
+    #        enqueue 268
+    #    13    lock
+    #    14    load tail: 2
+    #        ... preempted
+    #                                              dequeue
+    #    15                                          load head: 0
+    #                                              ... preempted
+    # 16-19                        dequeue -> 256
+    #                              ... preempted
+    #    20    load head: 1
+    #    21    write slot 0 = 268
+    #    22    store tail = 3
+    #    23    unlock
+    #        -> ok
+    #        enqueue 269
+    #    24    lock
+    #    25    load tail: 3
+    #        ... preempted
+    # 26-29                        dequeue -> 258
+    #    30    load head: 2
+    #    31    write slot 1 = 269
+    #    32    store tail = 0
+    #    33    unlock
+    #        -> ok
+    #    34                                          load tail: 0
+    #                                              -> empty (!)
+
+    # (!) No sequential order explains C2's dequeue -> empty, at steps 15-34.
+    # In an order that explains the earlier answers, a plain queue holds [268, 269] and answers 268.
+
+    """
+  expect explored(aba, shrunk_aba, "--workers 1")
+    == CommandResult { stdout: printed, stderr: cleared(6) }
+}
+
+test "explore keeps within a limit on preemptions, and needs no run lines" with scenarios {
+  text = """
+    thread P: enqueue 1, enqueue 2
+    thread Q: enqueue 3, enqueue 4
+    thread C: dequeue, dequeue, dequeue, dequeue
+    thread D: dequeue
+    """
+  printed = """
+    # Limits: up to 9 operations and up to 2 preemptions
+    # Smallest: 9 operations, 2 preemptions
+
+    thread P: enqueue 1, enqueue 2
+    thread Q: enqueue 3, enqueue 4
+    thread C: dequeue, dequeue, dequeue, dequeue
+    thread D: dequeue
+    run P 12
+    run D 2
+    run C 8
+    run Q 12
+    run C 8
+    run D 2
+
+    #  step  P                Q                C              D
+    #   1-6  enqueue 1 -> ok
+    #  7-12  enqueue 2 -> ok
+    #                                                         dequeue
+    #    13                                                     load head: 0
+    #    14                                                     load tail: 2
+    #                                                         ... preempted
+    # 15-18                                    dequeue -> 1
+    # 19-22                                    dequeue -> 2
+    #                                          ... preempted
+    # 23-28                   enqueue 3 -> ok
+    # 29-34                   enqueue 4 -> ok
+    # 35-38                                    dequeue -> 3
+    # 39-42                                    dequeue -> 4
+    #    43                                                     read slot 0: 3
+    #    44                                                     cas head 0 to 1
+    #                                                         -> 3 (!)
+
+    # (!) No sequential order explains D's dequeue -> 3, at steps 13-44.
+    # In an order that explains the earlier answers, a plain queue holds [] and answers empty.
+
+    """
+  expect explored(aba, text, "--preemptions 2")
+    == CommandResult { stdout: printed, stderr: cleared(8) }
+}
+
+test "explore breaks ties by the order in which the file names its threads" with scenarios {
+  text = """
+    thread Z: dequeue
+    thread P: enqueue 1, enqueue 2, enqueue 3, enqueue 4
+    thread C: dequeue, dequeue
+    thread Q: enqueue 5
+    """
+  printed = """
+    # Limits: up to 8 operations and any number of preemptions
+    # Smallest: 7 operations, 3 preemptions
+
+    thread Z: dequeue
+    thread P: enqueue 1, enqueue 2, enqueue 3
+    thread C: dequeue, dequeue
+    thread Q: enqueue 5
+    run P 12
+    run Z 1
+    run C 4
+    run P 6
+    run C 4
+    run Q 6
+    run Z 1
+
+    #  step  Z               P                C              Q
+    #   1-6                  enqueue 1 -> ok
+    #  7-12                  enqueue 2 -> ok
+    #                        ... preempted
+    #        dequeue
+    #    13    load head: 0
+    #        ... preempted
+    # 14-17                                   dequeue -> 1
+    #                                         ... preempted
+    # 18-23                  enqueue 3 -> ok
+    # 24-27                                   dequeue -> 2
+    # 28-33                                                  enqueue 5 -> ok
+    #    34    load tail: 0
+    #        -> empty (!)
+
+    # (!) No sequential order explains Z's dequeue -> empty, at steps 13-34.
+    # In an order that explains the earlier answers, a plain queue holds [3, 5] and answers 3.
+
+    """
+  expect explored(aba, text, "--workers 7") == CommandResult { stdout: printed, stderr: cleared(6) }
+}
+
+test "explore passes over equal values that hide a failure, and doesn't warn of an early stop"
+    with scenarios {
+  text = """
+    thread P: enqueue 7, enqueue 7
+    thread C: dequeue, dequeue
+    thread P: enqueue 7, enqueue 8, enqueue 9
+    run P 2
+    """
+  printed = """
+    # Limits: up to 4 operations and any number of preemptions
+    # Smallest: 4 operations, 2 preemptions
+
+    thread P: enqueue 7, enqueue 7, enqueue 8
+    thread C: dequeue
+    run P 14
+    run C 3
+    run P 4
+    run C 1
+
+    # step  P                   C
+    #  1-6  enqueue 7 -> ok
+    # 7-12  enqueue 7 -> ok
+    #       enqueue 8
+    #   13    lock
+    #   14    load tail: 2
+    #       ... preempted
+    #                           dequeue
+    #   15                        load head: 0
+    #   16                        load tail: 2
+    #   17                        cas head 0 to 1
+    #                           ... preempted
+    #   18    load head: 1
+    #   19    write slot 0 = 8
+    #   20    store tail = 3
+    #   21    unlock
+    #       -> ok
+    #   22                        read slot 0: 8
+    #                           -> 8 (!)
+
+    # (!) No sequential order explains C's dequeue -> 8, at steps 15-22.
+    # In an order that explains the earlier answers, a plain queue holds [7, 7] and answers 7.
+
+    """
+  expect explored(late_read, text, "--operations 4")
+    == CommandResult { stdout: printed, stderr: cleared(3) }
+}
+
+test "a mended model is tried on the old failure, whose run lines no longer fit" with scenarios {
+  mended = aba.replace("cas", "lock")
+  expect explored(mended, shrunk_aba, "--operations 20") == CommandResult {
+    exit_code: 1,
+    stderr: cleared(9)
+      + "qshrink: nothing fails with up to 9 operations and any number of preemptions\n",
+  }
+}
+
+test "explore says when nothing fails within the limits" with scenarios {
+  var text = ""
+  for value in 1..=40 {
+    text.add("thread P1: enqueue {value}\nthread P2: enqueue {value + 40}\n")
+    text.add("thread C1: dequeue\nthread C2: dequeue\n")
+  }
+
+  (options, count, limits) = each(
+    ("--operations 6 --preemptions 3", 6, "6 operations and up to 3 preemptions"),
+    ("--operations 1 --preemptions 1", 1, "1 operation and up to 1 preemption"),
+    ("--operations 7 --preemptions 0", 7, "7 operations and up to 0 preemptions"),
+    (
+      "--operations 2 --preemptions 9223372036854775807",
+      2,
+      "2 operations and up to 9,223,372,036,854,775,807 preemptions",
+    ),
+  )
+  expect explored(aba, text, options) == CommandResult {
+    exit_code: 1,
+    stderr: "{cleared(count)}qshrink: nothing fails with up to {limits}\n",
+  }
+}
+
+test "explore's report can be passed to either command" with scenarios {
+  with_tool(() => {
+    write_file("recorded", run_command("stress early-claim.json").stdout)
+    first = run_command("explore early-claim.json recorded").stdout
+    expect first.starts_with("# Limits: up to 1,000 operations and any number of preemptions\n")
+
+    write_file("report", first)
+    again = run_command("{each("shrink", "explore")} early-claim.json report")
+    expect again.exit_code == 0 and not again.stderr.contains("warn")
+    expect again.stdout.cut_text("\n\n").1 == first.cut_text("\n\n").1
+  })
+}
+
+test "explore refuses a file as shrink does" with scenarios {
+  (text, message) = each(
+    ("# nothing was recorded\nthread A:\n", "s.txt has no operations"),
+    ("thread A:\nrun A 1", "s.txt has no operations"),
+    ("\nthread A: push 1", "s.txt: line 2: expected `enqueue INTEGER` or `dequeue`"),
+    ("thread A: dequeue\nrun A 0", "s.txt: line 2: the number of steps must be at least 1"),
+    ("thread A: dequeue\nrun B 1", "s.txt: line 2: no earlier line gives this thread's operations"),
+  )
+  expect explored(aba, text, "") == CommandResult { exit_code: 2, stderr: "qshrink: {message}\n" }
+}
+
+test "explore refuses a bad option or model" with scenarios {
+  (source, options) = each(
+    (aba, "--operations 0"),
+    (aba, "--preemptions -1"),
+    (aba, "--workers 0"),
+    (aba, "--workers 257"),
+    (aba[1..], ""),
+  )
+  result = explored(source, recording, options)
+  expect (result.exit_code, result.stdout) == (2, "") and not result.stderr.contains("cleared")
+}
+
+test "a candidate that explore can't decide gives no report" {
+  options = ExploreOptions { operations: none, preemptions: none, workers: 2 }
+  cramped = Room { order_words: 40 }
+  expect run_explore(
+    samples.two_locks,
+    schedule.parse(two_pairs),
+    options,
+    cramped,
+  ) fails :undecided(_)
+}

@@ -84,7 +84,12 @@ pub fn choices(count: Int, size: Int, from: Int = 0) -> List<List<Size>> {
 }
 
 // The failing candidate that the rules say to report.
-pub fn smallest_failure(model: Model, file: Schedule, max_operations: Int, max_preemptions: Int) -> Run? {
+pub fn smallest_failure(
+  model: Model,
+  file: Schedule,
+  max_operations: Int,
+  max_preemptions: Int,
+) -> Run? {
   var numbered = List<Operation>()
   for thread in 0..file.threads.size {
     numbered.append(file.operations.filter(operation => operation.thread == thread))

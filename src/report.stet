@@ -1,6 +1,7 @@
 // Lays out a finding. All but the schedule is in comments, so the report can be read as a schedule.
 import unicode
 import ./board { Counts }
+import ./explore { Limits }
 import ./finding { Finding }
 import ./history { Entry, is_unexplained }
 import ./model { Model }
@@ -8,8 +9,11 @@ import ./replay { Cost, Run, is_same_run, replay }
 import ./schedule
 import ./simulator { Access }
 
+// How a run was found, for the top of its report.
+pub type Source = shrunk(recorded: Cost, candidates: Counts) | explored(Limits)
+
 // Confirms the run from scratch, and checks that the very text that's returned reads back as it.
-pub fn report(model: Model, smallest: Run, recorded: Cost, candidates: Counts) -> Text {
+pub fn report(model: Model, smallest: Run, source: Source) -> Text {
   claim replay(model, schedule.parse(result)) returns reported
     and is_same_run(reported, smallest)
     and is_unexplained(model.capacity, reported.history)
@@ -21,28 +25,37 @@ pub fn report(model: Model, smallest: Run, recorded: Cost, candidates: Counts) -
   found = confirmed else panic("the two checkers agree that the smallest schedule fails")
   if not found.run.is_same_as(smallest) { panic("a run's own schedule repeats it") }
 
-  text = lay_out(found, recorded, candidates)
+  text = lay_out(found, source)
   reread = replay(model, schedule.parse(text)) catch _ { panic("a report is a schedule") }
   if reread != found.run { panic("all that a report adds to its schedule is comments") }
   text
 }
 
-fn lay_out(finding: Finding, recorded: Cost, candidates: Counts) -> Text {
-  var summary = """
-    Recorded: {recorded}
-    Smallest: {finding.run.cost()}
-    Candidates tried: {candidates.tried.with_commas()}
-    """
-  if candidates.undecided > 0 {
-    summary.add(", of which {candidates.undecided.with_commas()} couldn't be decided")
-  }
-
+fn lay_out(finding: Finding, source: Source) -> Text {
   [
-    comment(summary),
+    comment(summary(finding.run.cost(), source)),
     finding.schedule_text,
     comment(history_table(finding.run, finding.violation.culprit)),
     comment(explanation(finding)),
   ].join("\n")
+}
+
+fn summary(smallest: Cost, source: Source) -> Text {
+  match source {
+    :shrunk(recorded, candidates) => {
+      var text = """
+        Recorded: {recorded}
+        Smallest: {smallest}
+        Candidates tried: {candidates.tried.with_commas()}
+        """
+      if candidates.undecided > 0 {
+        text.add(", of which {candidates.undecided.with_commas()} couldn't be decided")
+      }
+
+      text
+    }
+    :explored(limits) => "Limits: {limits}\nSmallest: {smallest}"
+  }
 }
 
 fn comment(text: Str) -> Text { text.lines().map(line => "# {line}\n").join("") }

@@ -16,7 +16,7 @@ test "interrupted operations are shown step by step, and undecided candidates ar
     """
   run = replay_text(model, text)
   recorded = Cost { operations: 2000, preemptions: 1000 }
-  expect report(model, run, recorded, Counts { tried: 1234, undecided: 2 }) == """
+  expect report(model, run, :shrunk(recorded, Counts { tried: 1234, undecided: 2 })) == """
     # Recorded: 2,000 operations, 1,000 preemptions
     # Smallest: 4 operations, 2 preemptions
     # Candidates tried: 1,234, of which 2 couldn't be decided
@@ -55,7 +55,7 @@ test "any failing run's report reads back as that run" (seed: u64, enqueue: End,
   for size in 0..10 {
     run = random_run(edit rng, model, size)
     if exhaustive.find_violation(1, [], run.history) is none { continue }
-    reread = replay_text(model, report(model, run, run.cost(), Counts {}))
+    reread = replay_text(model, report(model, run, :shrunk(run.cost(), Counts {})))
     expect reread.schedule().to_text() == run.schedule().to_text()
   }
 }
@@ -64,7 +64,7 @@ fn expect_read_back(name: Str, value: Int) {
   operations = "thread {name}: enqueue {value}\nthread B: enqueue 2\nthread C: dequeue, dequeue\n"
   steps = "run {name} 1\nrun B 4\nrun {name} 3\nrun C 6\n"
   run = replay_text(unguarded, "thread idle:\n" + operations + steps)
-  reread = replay_text(unguarded, report(unguarded, run, run.cost(), Counts {}))
+  reread = replay_text(unguarded, report(unguarded, run, :shrunk(run.cost(), Counts {})))
   expect reread.schedule().to_text() == operations + steps
 }
 

@@ -1,7 +1,6 @@
 import random
 import ./plain
 import ./schedule
-import ./simulator { Operation }
 
 fn all_shapes(listing: Listing, size: Size) -> List<List<Size>> {
   var shapes = Shapes(size), all = List<List<Size>>()

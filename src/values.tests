@@ -1,7 +1,6 @@
 import random
 import ./model { End }
 import ./plain
-import ./samples { unguarded }
 import ./schedule
 import ./shapes { Shapes }
 
