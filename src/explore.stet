@@ -79,6 +79,8 @@ fn run_round(
 
 fn work(listing: Listing, take chooser: Chooser) {
   while Shared.take_shape() is some(shape) {
+    // A tie may still win, by its numbers.
+    if Shared.best() is some(best) { chooser.lower_limit(best.preemptions) }
     if chooser.best(listing, shape) is some(found) { Shared.offer(found) }
   }
 }

@@ -28,27 +28,37 @@ pub fn Chooser.new(model: Model, max_preemptions: Int, room: Room) -> Chooser {
   Chooser { model, max_preemptions, room }
 }
 
-// Returns none if no choice with this shape fails.
+// The limit can't be raised again, since what's known may rest on it.
+pub fn Chooser.lower_limit(edit self, preemptions: Int) {
+  @max_preemptions = min(@max_preemptions, preemptions)
+}
+
+// Returns none if no choice with this shape fails within the limit.
 pub fn Chooser.best(edit self, listing: Listing, shape: [Size]) -> Choice? {
-  @complete(listing, [], latest_choice(listing, shape), @max_preemptions)
+  @complete(listing, [], latest_choice(listing, shape), 0, @max_preemptions)
 }
 
 // The best choice that begins with `kept`, goes on with the shape of `rest`, and is within `limit`.
-// No number can be later than the one in `rest`.
+// No number can be later than the one in `rest`, and none fails with fewer preemptions than
+// `floor`.
 fn Chooser.complete(
   edit self,
   listing: Listing,
   kept: [Size],
   rest: [Size],
+  floor: Int,
   limit: Int,
 ) -> Choice? {
-  at_least = try @fewest_preemptions(pattern(listing, kept, rest), kept.size + rest.size)
+  // A search only comes in below `floor` at a run that it can't decide. If that counted, the result
+  // could depend on the limit, and so on the other workers' timing.
+  fewest = try @fewest_preemptions(pattern(listing, kept, rest), kept.size + rest.size)
+  at_least = max(fewest, floor)
   if at_least > limit { return none }
   if rest.is_empty() { return Choice { preemptions: at_least, kept } }
 
   var best: Choice? = none, most = limit
   for number in next_numbers(listing, kept, rest) {
-    found = @complete(listing, kept + [number], rest[1..], most) else continue
+    found = @complete(listing, kept + [number], rest[1..], at_least, most) else continue
     most = found.preemptions - 1
     best = found
     if most < at_least { break }

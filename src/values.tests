@@ -77,3 +77,23 @@ test "however many values there are, only a few are tried in each place" {
   expect next_numbers(listing, [2], [1001, 2001]) == [3, 4]
   expect next_numbers(listing, [2, 3], [2001]) == [1002, 1003, 1004]
 }
+
+// The limit comes from what other workers have found so far.
+test "a lower limit only leaves out what's above it, even if some runs can't be decided" (
+  seed: u64,
+) {
+  var rng = random.new(seed)
+  model = plain.random_model(edit rng)
+  listing = Listing(3, plain.random_operations(edit rng, 8, 3, rng.between(1, 4)))
+  room = Room { order_words: rng.between(50, 300) }
+
+  var full = Chooser(model, 3, room), lowered = Chooser(model, 3, room), limit = 3
+  var shapes = Shapes(4)
+  while shapes.next(listing) is some(shape) {
+    if rng.chance(0.1) { limit = max(limit - 1, 1) }
+    lowered.lower_limit(limit)
+    best = full.best(listing, shape)
+    expect lowered.best(listing, shape)
+      == if (best?.preemptions else 0) <= limit { best } else { none }
+  }
+}
