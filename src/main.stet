@@ -5,7 +5,7 @@ import io
 import logging
 import system
 import ./board
-import ./explore { Limits, explore }
+import ./explore { Limits, explore, is_candidate }
 import ./history { is_unexplained }
 import ./interleavings { Room }
 import ./model { Model }
@@ -130,6 +130,21 @@ fn run_explore(
   options: ExploreOptions,
   room: Room = Room {},
 ) -> Text {
+  // The report is of a candidate within the user's limits, which still fails.
+  claim if succeeds {
+    replay(model, schedule.parse(result)) returns reported
+      and is_unexplained(model.capacity, reported.history)
+      and last explore returned :smallest(found)
+      and is_same_run(reported, found)
+  }
+
+  claim if succeeds {
+    last explore returned :smallest(found)
+      and is_candidate(found, recorded, options.operations, options.preemptions)
+  }
+
+  claim if fails Failure.nothing_fails(_) { last explore returned :nothing_fails }
+
   count = recorded.operations.size
   limits = Limits {
     operations: min(options.operations else count, count),
@@ -155,6 +170,14 @@ fn run_stress(model: Model, options: StressOptions) -> Text {
 fn run_command_line(command: Command) {
   claim if succeeds and command is :shrink(_, _, _) {
     last run_shrink returned text and io.printed() == text
+  }
+
+  claim if succeeds and command is :explore(_, _, options) {
+    last read_model returned model
+      and last io.read_text returned source
+      and schedule.parse(source) returns recorded
+      and last run_explore(model, recorded, options, _) returned text
+      and io.printed() == text
   }
 
   // A queue never passes on steps that weren't recorded, or on no operations at all.
