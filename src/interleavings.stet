@@ -3,6 +3,8 @@
 // have the same future, so they go on as one.
 //
 // Here a run that can't be decided counts as failing, so that it's never passed over.
+part proofs/interleavings
+
 import bytes
 import ./history { Call }
 import ./model { Model }
@@ -27,12 +29,14 @@ fn State.has_failed(self) -> Bool { @orders is not :possible(_) }
 // For each thread, the fewest preemptions with which a run can be in a state and go on with it.
 type Costs = List<Int>
 
-fn Program.start(self) -> (State, Costs) {
+fn Program.start(self) -> State {
   places = List.filled(@calls.size, Place {})
-  (State { memory: Memory(), places, orders: Orders(@calls.size) }, List.filled(@calls.size, 0))
+  State { memory: Memory(), places, orders: Orders(@calls.size) }
 }
 
 fn Program.can_run(self, state: State, thread: Size) -> Bool {
+  claim result == @may_step(state, thread)
+
   place = state.places[thread]
   call = @calls[thread].get(place.ended) else return false
   not state.memory.holds_up(place.phase, call)
@@ -63,6 +67,8 @@ fn Program.calls_under_way(self, state: State) -> List<Call?> {
 
 // `thread` has just taken a step to `state`, in a run with `cost` preemptions.
 fn Program.costs_after(self, state: State, thread: Size, cost: Int) -> Costs {
+  claim @are_costs_after(state, thread, cost, result)
+
   var costs = List.filled(@calls.size, if @can_run(state, thread) { cost + 1 } else { cost })
   costs[thread] = cost
   costs
@@ -70,51 +76,151 @@ fn Program.costs_after(self, state: State, thread: Size, cost: Int) -> Costs {
 
 // Returns none if no interleaving fails with `limit` preemptions or fewer.
 pub fn Program.fewest_preemptions(self, limit: Int) -> Int? {
-  (state, costs) = @start()
-  @search(state, costs, limit)
+  // It misses nothing.
+  claim every turns: List<Size> {
+    every most in 0..=limit {
+      if @fails_with(@start(), turns, most) { is_within(result, most) }
+    }
+  }
+
+  @search(@start(), List.filled(@calls.size, 0), limit)
 }
+
+// Whether a run that takes these turns from `state` fails, with no more than `most` preemptions.
+spec fn Program.fails_with(self, state: State, turns: [Size], most: Int) -> Bool {
+  thread = turns.first() else return false
+  if most < 0 or not @may_step(state, thread) { return false }
+  reached = @stepped(state, thread) else return false
+  if reached.has_failed() { return true }
+  next = turns.get(1) else return false
+  preempts = next != thread and @may_step(reached, thread)
+  @fails_with(reached, turns[1..], if preempts { most - 1 } else { most })
+}
+
+// It's none only if the step would panic.
+spec fn Program.stepped(self, state: State, thread: Size) -> State? {
+  opaque
+
+  if @after(state, thread) returns _ { @after(state, thread) } else { none }
+}
+
+spec fn Program.may_step(self, state: State, thread: Size) -> Bool {
+  calls = @calls.get(thread) else return false
+  place = state.places.get(thread) else return false
+  calls.get(place.ended) is some(call) and not state.memory.holds_up(place.phase, call)
+}
+
+spec fn is_within(fewest: Int?, most: Int) -> Bool { fewest is some(found) and found <= most }
 
 // A state that has yet to be followed, `steps` from where the search began.
 type Lead { state: State, costs: Costs, steps: Size }
 
+// The states that some leads reach in one step.
+type Layer { costs: Map<State, Costs> = Map(), bytes: Int = 0 }
+
 fn Program.search(self, state: State, costs: Costs, limit: Int) -> Int? {
+  claim every most: Int {
+    if most <= limit and not is_within(result, most) { @is_safe(state, costs, most) }
+  }
+
   var leads: List<Lead> = [Lead { state, costs, steps: 0 }], lead_bytes = memory_size(state)
   var fewest: Int? = none
   while leads.last()?.steps is some(steps) {
-    // If the next states don't all fit, the leads that are left wait until those have been followed
-    // to the end. Each round leaves some room for the ones after it.
-    var next = Map<State, Costs>(), next_bytes = 0
-    while leads.last()?.steps == steps
-        and (next.is_empty() or next_bytes < (@room.state_bytes - lead_bytes) / 3 * 2) {
-      lead = leads.pop() else panic("there's a last lead")
-      lead_bytes -= memory_size(lead.state)
-      for thread, cost in lead.costs {
-        if cost > limit or not @can_run(lead.state, thread) { continue }
-        if fewest is some(known) and known <= cost { continue }
-
-        reached = @after(lead.state, thread)
-        if reached.has_failed() {
-          fewest = cost
-          continue
-        }
-
-        new_costs = @costs_after(reached, thread, cost)
-        if edit next.get(reached) is some(known) {
-          for at, edit least in known { least = min(least, new_costs[at]) }
-        } else {
-          next_bytes += memory_size(reached)
-          next.put(reached, new_costs)
-        }
+    invariant every most: Int {
+      if most <= limit and not is_within(fewest, most) and @are_safe(leads, most) {
+        @is_safe(state, costs, most)
       }
     }
 
-    lead_bytes += next_bytes
-    for (reached, new_costs) in take next.into_list() {
-      leads.push(Lead { state: reached, costs: new_costs, steps: steps + 1 })
+    // If the next states don't all fit, the leads that are left wait until those have been followed
+    // to the end. Each layer leaves some room for the ones after it.
+    var next = Layer {}
+    while leads.last()?.steps == steps
+        and (next.costs.is_empty() or next.bytes < (@room.state_bytes - lead_bytes) / 3 * 2) {
+      invariant every most: Int {
+        if most <= limit
+            and not is_within(fewest, most)
+            and @are_safe(leads, most)
+            and next.is_safe(self, most) {
+          @is_safe(state, costs, most)
+        }
+      }
+
+      lead = leads.pop() else panic("there's a last lead")
+      lead_bytes -= memory_size(lead.state)
+      @follow(lead, limit, edit next, edit fewest)
     }
+
+    lead_bytes += next.bytes
+    next.move_to(self, edit leads, steps + 1)
   }
 
   fewest
+}
+
+// Has each thread that can run take a step from the lead, unless that costs too much.
+fn Program.follow(self, lead: Lead, limit: Int, edit next: Layer, edit fewest: Int?) {
+  claim every most: Int {
+    if most <= limit and not is_within(fewest, most) and next.is_safe(self, most) {
+      not is_within(old fewest, most)
+        and (old next).is_safe(self, most)
+        and @is_safe(lead.state, lead.costs, most)
+    }
+  }
+
+  for thread in 0..@calls.size {
+    invariant every most: Int {
+      if most <= limit and not is_within(fewest, most) and next.is_safe(self, most) {
+        not is_within(old fewest, most)
+          and (old next).is_safe(self, most)
+          and every done in 0..thread {
+            lead.costs.get(done) is some(cost) and @is_safe_step(lead.state, done, most - cost)
+          }
+      }
+    }
+
+    cost = lead.costs[thread]
+    proof idle_step_is_safe(self, lead.state, thread)
+    if cost > limit or not @can_run(lead.state, thread) { continue }
+    if fewest is some(known) and known <= cost { continue }
+
+    reached = @after(copy lead.state, thread)
+    if reached.has_failed() {
+      fewest = cost
+    } else {
+      costs = @costs_after(reached, thread, cost)
+      proof step_is_safe(self, lead.state, thread, cost, reached, costs)
+      next.add(self, reached, costs)
+    }
+  }
+}
+
+fn Layer.add(edit self, program: Program, take state: State, take costs: Costs) {
+  claim every most: Int {
+    if @is_safe(program, most) {
+      (old self).is_safe(program, most) and program.is_safe(old state, old costs, most)
+    }
+  }
+
+  if edit @costs.get(state) is some(known) {
+    spec before = copy known
+    for thread, edit least in known { least = min(least, costs[thread]) }
+    proof lower_costs_cover(program, state, known, before)
+    proof lower_costs_cover(program, state, known, costs)
+  } else {
+    @bytes += memory_size(state)
+    @costs.put(state, costs)
+  }
+}
+
+fn Layer.move_to(take self, program: Program, edit leads: List<Lead>, steps: Size) {
+  claim every most: Int {
+    if program.are_safe(leads, most) {
+      program.are_safe(old leads, most) and (old self).is_safe(program, most)
+    }
+  }
+
+  leads.append(@costs.into_list().map(((state, costs)) => Lead { state, costs, steps }))
 }
 
 fn memory_size(state: State) -> Int {
@@ -127,8 +233,7 @@ pub data Interleaving { turns: List<Size>, is_decided: Bool }
 // Of the interleavings that fail with this many preemptions, which must be the fewest, returns the
 // one that has the earlier thread wherever they first differ.
 pub fn Program.first_failure(self, preemptions: Int) -> Interleaving {
-  var (state, costs) = @start()
-  var turns = List<Size>()
+  var state = @start(), costs = List.filled(@calls.size, 0), turns = List<Size>()
   while @first_turn(state, costs, preemptions) is some(thread) {
     state = @after(state, thread)
     costs = @costs_after(state, thread, costs[thread])
