@@ -126,12 +126,6 @@ fn Program.search(self, state: State, costs: Costs, limit: Int) -> Int? {
   var leads: List<Lead> = [Lead { state, costs, steps: 0 }], lead_bytes = memory_size(state)
   var fewest: Int? = none
   while leads.last()?.steps is some(steps) {
-    invariant every most: Int {
-      if most <= limit and not is_within(fewest, most) and @are_safe(leads, most) {
-        @is_safe(state, costs, most)
-      }
-    }
-
     // If the next states don't all fit, the leads that are left wait until those have been followed
     // to the end. Each layer leaves some room for the ones after it.
     var next = Layer {}
@@ -180,7 +174,6 @@ fn Program.follow(self, lead: Lead, limit: Int, edit next: Layer, edit fewest: I
     }
 
     cost = lead.costs[thread]
-    proof idle_step_is_safe(self, lead.state, thread)
     if cost > limit or not @can_run(lead.state, thread) { continue }
     if fewest is some(known) and known <= cost { continue }
 

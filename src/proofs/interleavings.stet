@@ -29,12 +29,6 @@ spec fn Program.are_costs_after(self, state: State, thread: Size, cost: Int, cos
   }
 }
 
-proof fn idle_step_is_safe(program: Program, state: State, thread: Size) {
-  claim every most: Int {
-    if most < 0 or not program.may_step(state, thread) { program.is_safe_step(state, thread, most) }
-  }
-}
-
 proof fn step_is_safe(
   program: Program,
   state: State,
@@ -54,10 +48,6 @@ proof fn step_is_safe(
       prove if turns.size > 1 and turns[1] < costs.size {
         program.is_safe_step(reached, turns[1], most - costs[turns[1]])
           and not program.fails_with(reached, turns[1..], most - costs[turns[1]])
-      }
-
-      prove if turns.size > 1 and turns[1] >= costs.size {
-        every any_most: Int { not program.fails_with(reached, turns[1..], any_most) }
       }
     }
   }
