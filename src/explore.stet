@@ -2,8 +2,8 @@
 // round for each number of operations, in which the workers share out the shapes.
 import cores
 import logging
-import ./interleavings { Program, Room }
 import ./history { Call }
+import ./interleavings { Program, Room }
 import ./listing { Listing }
 import ./model { Model }
 import ./ordering { is_from, keeps_order }
@@ -144,7 +144,7 @@ fn run_choice(model: Model, file: Schedule, listing: Listing, choice: Choice, ro
     calls.push(part.map(operation => operation.call))
   }
 
-  failure = Program { model, calls, room }.first_failure(choice.preemptions)
+  failure = Program(model, calls, room).first_failure(choice.preemptions)
   if not failure.is_decided { return none }
 
   positions = choice.kept.map(number => listing.file_positions[number]).sorted()

@@ -14,11 +14,31 @@ import ./simulator { Memory, Phase }
 // The memory that one search may use. Less room for states only makes it slower.
 pub data Room { state_bytes: Int = 300 << 20, order_words: Int = orders.max_words }
 
-// `calls` has a list for each thread.
-pub data Program { model: Model, calls: List<List<Call>>, room: Room = Room {} }
+// `calls` and `twins` are by thread. A thread's twin is the latest before it that makes the same
+// calls, apart from values that are only enqueued once. If two twins trade places, the run fails
+// just as it did. So only the runs in which they begin in order are tried, which also win any tie.
+pub type Program { model: Model, calls: List<List<Call>>, twins: List<Size?>, room: Room }
+
+pub fn Program.new(model: Model, take calls: List<List<Call>>, room: Room = Room {}) -> Program {
+  var uses = Map<Call, Int>()
+  for own in calls {
+    for call in own { uses.increment(call) }
+  }
+
+  var latest = Map<List<Call?>, Size>(), twins = List<Size?>()
+  for thread, own in calls {
+    likeness: List<Call?> =
+      own.map(call => if call is :enqueue(_) and uses[call] == 1 { none } else { call })
+    twins.push(latest.put(likeness, thread))
+  }
+
+  Program { model, calls, twins, room }
+}
 
 // How far a thread has got.
 type Place { ended: Size = 0, phase: Phase = :begin }
+
+fn Place.has_begun(self) -> Bool { @ended > 0 or @phase is not :begin }
 
 // All that decides how a run can go on, and whether it fails.
 type State { memory: Memory, places: List<Place>, orders: Orders }
@@ -39,6 +59,7 @@ fn Program.can_run(self, state: State, thread: Size) -> Bool {
 
   place = state.places[thread]
   call = @calls[thread].get(place.ended) else return false
+  if @twins[thread] is some(twin) and not state.places[twin].has_begun() { return false }
   not state.memory.holds_up(place.phase, call)
 }
 
@@ -76,7 +97,7 @@ fn Program.costs_after(self, state: State, thread: Size, cost: Int) -> Costs {
 
 // Returns none if no interleaving fails with `limit` preemptions or fewer.
 pub fn Program.fewest_preemptions(self, limit: Int) -> Int? {
-  // It misses nothing.
+  // It misses no run in which twins begin in order.
   claim every turns: List<Size> {
     every most in 0..=limit {
       if @fails_with(@start(), turns, most) { is_within(result, most) }
@@ -107,6 +128,10 @@ spec fn Program.stepped(self, state: State, thread: Size) -> State? {
 spec fn Program.may_step(self, state: State, thread: Size) -> Bool {
   calls = @calls.get(thread) else return false
   place = state.places.get(thread) else return false
+  if @twins.get(thread) is some(some(twin)) and state.places.get(twin) == (Place {}) {
+    return false
+  }
+
   calls.get(place.ended) is some(call) and not state.memory.holds_up(place.phase, call)
 }
 

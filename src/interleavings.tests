@@ -8,7 +8,7 @@ import ./simulator { Operation }
 fn program_of(model: Model, operations: [Operation], room: Room = Room {}) -> Program {
   var calls = List.filled(3, List<Call>())
   for operation in operations { calls[operation.thread].push(operation.call) }
-  Program { model, calls, room }
+  Program(model, calls, room)
 }
 
 fn expect_as_plain(model: Model, operations: [Operation], limit: Int, room: Room) {
@@ -32,6 +32,28 @@ test "it finds the run that trying each one finds, however little room it has" (
   expect_as_plain(model, operations, limit, Room { state_bytes })
 }
 
+test "that holds when threads make the same calls, with or without the same values" (seed: u64) {
+  set_time_limit(120s)
+
+  var rng = random.new(seed)
+  model = plain.random_model(edit rng)
+  value_count = each(2, 4, 1000)
+  var operations = List<Operation>()
+  for first in plain.random_operations(edit rng, 2, 1, value_count) {
+    second: Call = if first.call is :dequeue { :dequeue } else { :enqueue(rng.below(value_count)) }
+    operations.extend([first, Operation { thread: 2, call: second }])
+  }
+
+  operations.push(Operation { thread: 1, call: :dequeue })
+  expect_as_plain(model, operations, 2, Room {})
+}
+
+test "threads are only twins if their values can trade places" {
+  calls: List<List<Call>> =
+    [1, 7, 2, 8, 7, 3].map(value => List.filled(1, Call.enqueue(value))) + [[:enqueue(8), :dequeue]]
+  expect Program(samples.unguarded, calls).twins == [none, none, 0, none, 1, 2, none]
+}
+
 test "whatever a random run can show, it finds with no more preemptions" (seed: u64) {
   var rng = random.new(seed)
   model = plain.random_model(edit rng)
@@ -51,15 +73,15 @@ const aba = Model {
 
 test "a fault that takes four preemptions is found with any limit that allows them" {
   enqueues = List<Call>.filled_by(4, value => :enqueue(value))
-  program = Program { model: aba, calls: [enqueues, [:dequeue, :dequeue], [:dequeue]] }
+  program = Program(aba, [enqueues, [:dequeue, :dequeue], [:dequeue]])
   expect program.fewest_preemptions(3) is none
   expect program.fewest_preemptions(each(4, Int.max_value())) == 4
 }
 
 test "a run with too many orders is handed back as undecided, and isn't passed over" {
   calls: List<List<Call>> = [[:enqueue(1)], [:dequeue]]
-  program = Program { model: samples.two_locks, calls, room: Room { order_words: 40 } }
-  expect Program { ..program, room: Room {} }.fewest_preemptions(9) is none
+  program = Program(samples.two_locks, calls, Room { order_words: 40 })
+  expect Program(samples.two_locks, calls).fewest_preemptions(9) is none
   expect program.fewest_preemptions(9) == 1
   expect not program.first_failure(1).is_decided
 }

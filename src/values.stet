@@ -70,7 +70,7 @@ fn Chooser.complete(
 fn Chooser.fewest_preemptions(edit self, calls: List<List<Call>>, call_count: Size) -> Int? {
   if @known.size * call_count > max_known_calls { @known.clear() }
   @known.get_or_insert_by(calls, () => {
-    Program { model: @model, calls: copy calls, room: @room }.fewest_preemptions(@max_preemptions)
+    Program(@model, copy calls, @room).fewest_preemptions(@max_preemptions)
   })
 }
 

@@ -17,7 +17,7 @@ fn try_choice(model: Model, listing: Listing, kept: [Size]) -> Choice? {
     calls[listing.operations[number].thread].push(listing.operations[number].call)
   }
 
-  Choice { preemptions: try Program { model, calls }.fewest_preemptions(3), kept }
+  Choice { preemptions: try Program(model, calls).fewest_preemptions(3), kept }
 }
 
 test "it finds the best of all the choices that have a shape" (seed: u64) {
