@@ -1,7 +1,8 @@
 # qshrink
 
 Takes a thread interleaving that breaks a simulated queue's linearizability, and shrinks it on every
-core: to as few operations as it can, and then to as few preemptions.
+core: to as few operations as it can, and then to as few preemptions. It can also search
+for the true smallest failure, and try a mended model on it.
 
 Build it with `stet build`, which writes tmp/main. Then record a failure, and shrink it:
 
@@ -39,10 +40,10 @@ result can differ from run to run. `stress --help` lists the options for threads
 
 | Exit code | Meaning |
 |-|-|
-| 1 | The schedule gives every step and doesn't fail, or `stress` found none that fails |
-| 2 | A bad option or model, or a schedule that can't be read, doesn't fit the model, has no operations, or stops early and doesn't fail |
+| 1 | The schedule gives every step and doesn't fail, or `stress` or `explore` found none that fails |
+| 2 | A bad option or model, or a schedule that can't be read or has no operations. For `shrink`, also one that doesn't fit the model, or stops early and doesn't fail |
 | 3 | The output couldn't be written |
-| 4 | The recorded history has too many possible orders to check |
+| 4 | The recorded history has too many possible orders to check, or for `explore`, so has a candidate that could change the answer |
 
 ## The model
 The queue is a ring buffer. An operation loads its own counter (the tail for an enqueue, the head for
@@ -70,50 +71,118 @@ sequentially consistent. This is examples/aba.json:
 refused.
 
 A schedule stops early if any operation hasn't ended after its last `run` step, including one that
-never began. The rest is then run with no more preemptions, so one that's written by hand may stop at
-the fault. If that history is linearizable, the schedule is refused with exit code 2:
+never began. `shrink` then runs the rest with no more preemptions, so one that's written by hand may
+stop at the fault. If that history is linearizable, the schedule is refused with exit code 2:
 
     qshrink: s.txt stops early, after 8 steps, with 2 operations unfinished
 
 Otherwise `shrink` goes on as usual, after one warning on standard error, which has the same words
 with `warn:` in place of `qshrink:`.
 
+## The true smallest failure, and a trial of your fix
+    qshrink explore MODEL SCHEDULE [--operations N] [--preemptions K] [--workers W]
+
+`explore` tries the file's operations, with none or some left out, in every interleaving that the
+model allows. Each keeps its thread, its order and its value. The options limit a candidate to N
+operations and K preemptions. The `run` lines have to be readable, but aren't used, so they may be
+missing, stop early or not fit the model.
+
+Here's the whole job. Record a failure, shrink it, and explore what's left:
+
+    tmp/main stress examples/aba.json > tmp/recorded.txt
+    tmp/main shrink examples/aba.json tmp/recorded.txt --workers 1 > tmp/shrunk.txt
+    tmp/main explore examples/aba.json tmp/shrunk.txt
+
+`shrink` stops at 9 operations, and `explore` finds that 7 of those fail. Its report begins like
+this, goes on as `shrink`'s does, and can be passed to either command:
+
+```text
+# Limits: up to 9 operations and any number of preemptions
+# Smallest: 7 operations, 4 preemptions
+
+thread P2: enqueue 256, enqueue 258, enqueue 268, enqueue 269
+thread C1: dequeue, dequeue
+thread C2: dequeue
+```
+
+Mend the model, here by giving the dequeues a lock too, and explore again:
+
+    sed 's/"cas"/"lock"/' examples/aba.json > tmp/mended.json
+    tmp/main explore tmp/mended.json tmp/shrunk.txt
+
+```text
+qshrink: nothing fails with up to 9 operations and any number of preemptions
+```
+
+**"Nothing fails" speaks only of this file's operations, within the limits.** The model may still
+fail with more operations, other threads or other values. "Smallest" is only of this file too: the
+whole recording has 7 operations that fail with 3 preemptions.
+
+The report has the fewest operations, and then the fewest preemptions. For ties, the operations are
+numbered thread by thread, in the order in which the file first names the threads. The lower kept
+number wins at the first place where two candidates differ, and then the earlier thread at the first
+step where they differ. So the output is the same with any number of workers.
+
+As soon as it's known that nothing with n operations or fewer fails, standard error gets
+`info: cleared operations=n`. A search that's too large to finish goes on until you interrupt it, and
+those lines say how far it got. These times are from four cores:
+
+| Model | Operations | Result | Time |
+|-|-|-|-|
+| aba.json | shrunk.txt's 9 | 7 fail | 0.2 s |
+| aba.json | recorded.txt's 1,000 | 7 fail | 0.4 s |
+| aba.json | a million, in 4 threads | 7 fail | 0.5 s |
+| aba.json | 4,000, in 16 threads | 7 fail | 1.1 s |
+| mended.json | shrunk.txt's 9 | nothing fails | 0.03 s |
+| mended.json | recorded.txt's, with `--operations 10` | nothing fails | 1.3 s |
+| mended.json | recorded.txt's, with `--operations 13` | nothing fails | 18 s |
+
 ## What's proved
-The proofs are about calls that return. They don't show that the search or the last check ends, or
-that the search gets far.
+The proofs are about calls that return. They don't show that a search or the last check ends, or
+that a search gets far.
 
 - **Histories.** A run's history has each of its operations once and nothing else. Each thread makes
   its calls in the order of its list, one at a time, and each call is timed from its first step to
   its last. A replay starts with exactly the steps that its schedule gives.
 - **Schedules that stop early.** `shrink` only says that a history is linearizable if the file has
-  operations and gives every one of their steps. A report comes with one warning if the file doesn't
-  give every step, and with none if it does.
+  operations and gives every one of their steps. Its report comes with one warning if the file
+  doesn't give every step, and with none if it does.
 - **Preemptions.** A run's count is the number of switches away from a thread that had another step
   to take, unless that step takes a lock that was held at the switch. This goes by the finished
   run's own steps. No step takes a lock that's held.
-- **The shared best** is replaced exactly when a candidate that's offered has fewer operations, or as
-  many and fewer preemptions, and nothing else changes it. The result is the best as it stands once
-  the workers have stopped.
-- **Order.** Whatever a worker offers, after one move or a whole slide, has the operations of a best
-  that it was given, in the same order, with none or some left out. So each thread's calls in its
-  history are in their old order too.
-- **Undecided candidates.** A run only counts as failing if the workers' checker rejects it. A
-  candidate that the checker gives up on is counted, and goes no further.
+- **`shrink`'s shared best** is replaced exactly when a candidate that's offered has fewer
+  operations, or as many and fewer preemptions, and nothing else changes it. The result is the best
+  as it stands once the workers have stopped.
+- **Order.** Whatever a worker of `shrink` offers, after one move or a whole slide, has the operations
+  of a best that it was given, in the same order, with none or some left out. So each thread's calls
+  in its history are in their old order too.
+- **Undecided candidates.** `shrink` only counts a run as failing if the workers' checker rejects it.
+  A candidate that the checker gives up on is counted, and goes no further.
 - **The exhaustive search** finds a violation exactly when no sequential order explains a history.
   No order explains the culprit's answer along with those given before it. Some order does explain
   those earlier answers, and in it the culprit finds the items, and would get the answer, that the
   search hands to the report for its last line.
+- **`explore`'s search of interleavings** passes over none. Given each thread's calls, if any
+  interleaving within the limit fails or can't be decided, the search says so, with no more
+  preemptions than that one has. That holds however little memory it has. It goes by the search's own
+  way of taking steps and judging them, in which threads that make the same calls begin in order.
+  That and the choice of calls are only tested, so "`explore` misses nothing" isn't proved as a whole.
+- **`explore`'s rounds.** There's one for each size. Sizes are logged as cleared in order, once each,
+  and only after their round has found nothing. "Nothing fails" comes only once every size that the
+  search was given has been cleared. A round's best is the least that its workers offer, by
+  preemptions and then by kept numbers.
 
 ## What's checked on every run
-It's proved that `shrink` only prints a report that has passed these checks. That they pass is only
-tested, and if one failed, the program would panic.
+It's proved that `shrink` and `explore` only print a report that has passed these checks. That they
+pass is only tested, and if one failed, the program would panic.
 
 - The very text that's printed, parsed and replayed from scratch, gives a history that no sequential
   order of a plain queue explains. The exhaustive search is the judge.
 - That replay has the same steps, history and size as the workers' best.
-- The best's operations are the recording's, in the same order, with none or some left out, and it's
-  no larger than the recording. A proof can't follow a value from one core to another, so this joins
-  what's proved of each worker to what's proved of the shared best.
+- The best's operations are the recording's, in the same order, with none or some left out. For
+  `shrink` it's no larger than the recording, and for `explore` it's within your limits. A proof
+  can't follow a value from one core to another, so this joins what's proved of each worker to what's
+  proved of the shared best.
 
 ## What's only tested
 - The queue's algorithm: what each step reads and writes, when it locks, and what it answers.
@@ -121,23 +190,36 @@ tested, and if one failed, the program would panic.
 - The report's layout and wording, and the exit codes.
 - What's said of a schedule that stops early: its words and numbers, that the warning comes first, and
   that it's also given with exit code 4.
-- The workers' faster checker, against the exhaustive one. It alone decides that a recording doesn't
+- `shrink`'s faster checker, against the exhaustive one. It alone decides that a recording doesn't
   fail (exit code 1).
 - That the exhaustive search gets through a long history in which few operations overlap at once.
-- That the workers stop, and only when no move or slide improves on the result. That's tried on
-  generated designs. In simulated interleavings it's tried on four, which between them have locks,
+- That `shrink`'s workers stop, and only when no move or slide improves on the result. That's tried
+  on generated designs. In simulated interleavings it's tried on four, which between them have locks,
   compare-and-swap and counters that wrap.
+- That `explore` misses nothing, and breaks ties as it should. On generated designs and files of
+  seven operations, it's compared with running every candidate of up to five on the simulator. Each
+  shortcut is also compared with a plain version: its own checker, and passing over operations that
+  differ from others only in their values or their threads.
+- That `explore`'s output is the same with any number of workers, in simulated interleavings too.
+- What `explore` does with a candidate that it can't decide. The tests lower its checker's budget,
+  since no file is known that uses it up.
 
 ## Limits
-The result is a local minimum, so a smaller schedule may exist.
+`shrink`'s result is a local minimum, so a smaller schedule may exist. `explore` looks for one.
 
-On four cores, a recording of 100,000 operations takes up to a few seconds, and one of a million
+On four cores, shrinking 100,000 operations takes up to a few seconds, and shrinking a million
 needs about 1.4 GB. A result that can't get below thousands of operations, as when a large queue has
 to overflow, is slow to reach and to confirm. Twice the operations can take eight times as long and
 four times the memory: the worst that was measured took 32 s for 2,049, and over five minutes and
 1.3 GB for 4,097.
 
-Checking a history is exponential at worst. The workers' checker gives up on a very hard one, and the
+For `explore`, each further operation typically takes two to five times as long, and more with many
+threads. It's much slower if dozens of threads have different lists with values that repeat. A worker
+uses up to about 360 MB, and once a search needs more than that it slows down sharply. Each choice
+of operations is searched on one core, and so are the report's steps, so a file with few choices may
+not keep every core busy: a failure of 102 operations in two threads took 8 s.
+
+Checking a history is exponential at worst. `shrink`'s checker gives up on a very hard one, and the
 report counts any such candidates. It uses about 1 GB before it gives up on a recording. Giving each
 enqueue its own value makes that far less likely.
 
