@@ -1,7 +1,10 @@
 # Notes
 
 ## Open questions
-None.
+- What should `--bytes` do when low bytes hide the failure? If a dequeue wrongly gets 263 in place of
+  7, both are written as 7, and the schedule passes on the board. That breaks rules 1 and 10, so for
+  just those reports some values get another byte, and the report says which. Would you rather have
+  them refused?
 
 ## Rules that must always hold
 1. The schedule that I'm given, replayed from scratch, still has a history that no sequential
@@ -10,11 +13,11 @@ None.
    fewer preemptions. It never grows, and never flips between equals.
 3. A preemption is a switch away from a thread that could still have run, and nothing else is.
 4. Every candidate keeps each thread's operations in their original order. So the reported
-   operations are the recording's, with none or some left out.
+   operations are the recording's, with none or some left out. `--bytes` changes only their values.
 5. `shrink`'s search ends, and only when every move has been tried on the schedule that it reports.
    Sliding all the switches later, one after another, counts as one move.
-6. The printed report reads back as the schedule that was found, and the order that its last line
-   speaks of exists.
+6. The printed report reads back as the schedule that was found, apart from its values with `--bytes`,
+   and the order that its last line speaks of exists.
 7. `shrink` only tells me that a history is linearizable when my file has operations and gives every
    one of their steps.
 8. Whenever `shrink`'s report rests on steps that my file didn't give, I'm warned, and never
@@ -23,6 +26,8 @@ None.
    it says "nothing fails" or "cleared".
 10. `explore`'s report is a candidate, within my limits, that still fails when replayed from scratch.
 11. The same files and limits give `explore` the same output, with any number of workers.
+12. With `--bytes`, every value in a report is from 0 to 255. Each is the recorded value's low byte,
+    unless the schedule wouldn't fail with low bytes. Rules 1 and 10 hold of the bytes as printed.
 
 ## Other rules
 - An operation starts at its first step and ends at its last, so waiting for a lock isn't part of it.
@@ -43,3 +48,5 @@ None.
 - A `thread` line with no operations still fixes that thread's place in `explore`'s order for ties.
 - A candidate that `explore` can't decide could change the answer if it comes before every one that
   fails, in the order by which the report is chosen. One that comes later is ignored.
+- With `--bytes`, the blame and the last line are worked out from the bytes. So where two values share
+  a byte, they may name a later operation or another order than they do without it.
