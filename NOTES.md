@@ -48,5 +48,4 @@
 - A `thread` line with no operations still fixes that thread's place in `explore`'s order for ties.
 - A candidate that `explore` can't decide could change the answer if it comes before every one that
   fails, in the order by which the report is chosen. One that comes later is ignored.
-- With `--bytes`, the blame and the last line are worked out from the bytes. So where two values share
-  a byte, they may name a later operation or another order than they do without it.
+- If `--bytes` makes the blamed answer right, and a later one is still wrong, the blame goes to that one.

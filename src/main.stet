@@ -11,7 +11,7 @@ import ./interleavings { Room }
 import ./model { Model }
 import ./ordering { comes_from }
 import ./replay { Run, find_early_stop, gives_every_step, is_same_run, replay }
-import ./report { report }
+import ./report { Source, report }
 import ./schedule { Schedule }
 import ./shrink { WorkerCount, shrink }
 import ./stress
@@ -27,6 +27,7 @@ Command is cli.Cli
 
 data ShrinkOptions {
   workers: WorkerCount?,  // one for each core, unless given
+  bytes: Bool = false,    // report each value as its low byte
 }
 
 ShrinkOptions is cli.Cli
@@ -38,6 +39,7 @@ data ExploreOptions {
   operations: OperationLimit?,    // keep at most N operations
   preemptions: PreemptionLimit?,  // allow at most K preemptions
   workers: WorkerCount?,          // one for each core, unless given
+  bytes: Bool = false,            // report each value as its low byte
 }
 
 ExploreOptions is cli.Cli { preemptions as "--preemptions K", workers as "--workers W" }
@@ -90,18 +92,24 @@ fn read_recording(model: Model, file: cli.File) -> (Run, Text?) {
   (run, early_stop)
 }
 
+fn report_or_refuse(model: Model, smallest: Run, source: Source, in_bytes: Bool) -> Text {
+  report(model, smallest, source, in_bytes) catch _ {
+    fail Failure.bad_input("--bytes would hide the failure, so run this again without it")
+  }
+}
+
 fn run_shrink(model: Model, take recorded: Run, early_stop: Text?, options: ShrinkOptions) -> Text {
   // The report is of the workers' best, which still fails, and is the recording with some left out.
   claim if succeeds {
     replay(model, schedule.parse(result)) returns reported
       and is_unexplained(model.capacity, reported.history)
       and last shrink returned outcome
-      and is_same_run(reported, outcome.smallest)
+      and (options.bytes or is_same_run(reported, outcome.smallest))
       and comes_from(outcome.smallest, old recorded)
       and not (old recorded).cost().is_below(reported.cost())
   }
 
-  claim before report(_, _, source) {
+  claim before report(_, _, source, _) {
     last shrink returned outcome and source is :shrunk(_, counts) and counts == outcome.candidates
   }
 
@@ -121,7 +129,8 @@ fn run_shrink(model: Model, take recorded: Run, early_stop: Text?, options: Shri
 
   recorded_cost = start.cost
   outcome = shrink(model, start, options.workers else cores.count())
-  report(model, outcome.smallest, :shrunk(recorded_cost, outcome.candidates))
+  source = Source.shrunk(recorded_cost, outcome.candidates)
+  report_or_refuse(model, outcome.smallest, source, options.bytes)
 }
 
 fn run_explore(
@@ -135,7 +144,7 @@ fn run_explore(
     replay(model, schedule.parse(result)) returns reported
       and is_unexplained(model.capacity, reported.history)
       and last explore returned :smallest(found)
-      and is_same_run(reported, found)
+      and (options.bytes or is_same_run(reported, found))
   }
 
   claim if succeeds {
@@ -152,7 +161,7 @@ fn run_explore(
   }
 
   match explore(model, recorded, limits, options.workers else cores.count(), room) {
-    :smallest(run) => report(model, run, :explored(limits))
+    :smallest(run) => report_or_refuse(model, run, :explored(limits), options.bytes)
     :nothing_fails => fail Failure.nothing_fails("nothing fails with {limits}")
     :undecided =>
       fail Failure.undecided("a candidate's history has too many possible orders to check")

@@ -283,15 +283,19 @@ test "a result in which operations overlap in every lap is reported" with scenar
 const aba: [u8] = embed "../examples/aba.json"
 const late_read = `{"capacity": 2, "enqueue": {"sync": "lock"}, "dequeue": {"sync": "cas", "order": "counter_first"}}`
 
-fn explored(model_source: [u8], text: Str, options: Str) -> CommandResult {
+fn run_on_files(command: Str, model_source: [u8], text: Str, options: Str) -> CommandResult {
   var result = CommandResult {}
   with_tool(() => {
     write_file("m.json", model_source)
     write_file("s.txt", text)
-    result = run_command("explore m.json s.txt {options}")
+    result = run_command("{command} m.json s.txt {options}")
   })
 
   result
+}
+
+fn explored(model_source: [u8], text: Str, options: Str) -> CommandResult {
+  run_on_files("explore", model_source, text, options)
 }
 
 fn cleared(count: Int) -> Text {
@@ -620,4 +624,273 @@ test "a candidate that explore can't decide gives no report" {
     options,
     cramped,
   ) fails :undecided(_)
+}
+
+fn shrunk(model_source: [u8], text: Str, options: Str) -> CommandResult {
+  run_on_files("shrink", model_source, text, "--workers 1 {options}")
+}
+
+const plain_four = `{"capacity": 4, "enqueue": {"sync": "plain"}, "dequeue": {"sync": "plain"}}`
+
+test "shrink writes low bytes with --bytes, and only then" with scenarios {
+  text = """
+    thread P2: enqueue 434, enqueue 435
+    thread C1: dequeue
+    run P2 3
+    run C1 4
+    run P2 5
+    """
+  printed = """
+    # Recorded: 3 operations, 1 preemption
+    # Smallest: 2 operations, 1 preemption
+    # Candidates tried: 17
+
+    thread P2: enqueue 178
+    thread C1: dequeue
+    run P2 3
+    run C1 4
+    run P2 1
+
+    # step  P2                    C1
+    #       enqueue 178
+    #    1    load tail: 0
+    #    2    load head: 0
+    #    3    cas tail 0 to 1
+    #       ... preempted
+    #  4-7                        dequeue -> garbage (!)
+    #    8    write slot 0 = 178
+    #       -> ok
+
+    # (!) No sequential order explains C1's dequeue -> garbage, at steps 4-7.
+    # In an order that explains the earlier answers, a plain queue holds [178] and answers 178.
+
+    """
+  stderr = "info: improved operations=2 preemptions=1\n"
+  expect shrunk(early_claim, text, "--bytes") == CommandResult { stdout: printed, stderr }
+  expect shrunk(early_claim, text, "")
+    == CommandResult { stdout: printed.replace("178", "434"), stderr }
+}
+
+test "--bytes leaves shrink's warning and log alone" with scenarios {
+  text = """
+    thread A: enqueue 1000, enqueue 1000
+    thread B: dequeue
+    thread C: dequeue, dequeue
+    run A 8
+    run B 3
+    run C 4
+    run B 1
+    """
+  printed = """
+    # Recorded: 5 operations, 2 preemptions
+    # Smallest: 3 operations, 1 preemption
+    # Candidates tried: 79
+
+    thread A: enqueue 232
+    thread B: dequeue
+    thread C: dequeue
+    run A 4
+    run B 3
+    run C 4
+    run B 1
+
+    # step  A                  B                   C
+    #  1-4  enqueue 232 -> ok
+    #                          dequeue
+    #    5                       load head: 0
+    #    6                       load tail: 1
+    #    7                       read slot 0: 232
+    #                          ... preempted
+    # 8-11                                         dequeue -> 232
+    #   12                       store head = 1
+    #                          -> 232 (!)
+
+    # (!) No sequential order explains B's dequeue -> 232, at steps 5-12.
+    # In an order that explains the earlier answers, a plain queue holds [] and answers empty.
+
+    """
+  stderr = shrunk(plain_four, text, "").stderr
+  expect stderr.starts_with("warn: s.txt stops early")
+  expect shrunk(plain_four, text, "--bytes") == CommandResult { stdout: printed, stderr }
+}
+
+test "explore writes low bytes, with the columns fitted to them" with scenarios {
+  text = """
+    thread P2: enqueue 256, enqueue 258, enqueue 268, enqueue 269
+    thread C1: dequeue, dequeue
+    thread C2: dequeue
+    """
+  printed = """
+    # Limits: up to 7 operations and any number of preemptions
+    # Smallest: 7 operations, 4 preemptions
+
+    thread P2: enqueue 0, enqueue 2, enqueue 12, enqueue 13
+    thread C1: dequeue, dequeue
+    thread C2: dequeue
+    run P2 14
+    run C2 1
+    run C1 4
+    run P2 6
+    run C1 4
+    run P2 4
+    run C2 1
+
+    #  step  P2                   C1             C2
+    #   1-6  enqueue 0 -> ok
+    #  7-12  enqueue 2 -> ok
+    #        enqueue 12
+    #    13    lock
+    #    14    load tail: 2
+    #        ... preempted
+    #                                            dequeue
+    #    15                                        load head: 0
+    #                                            ... preempted
+    # 16-19                       dequeue -> 0
+    #                             ... preempted
+    #    20    load head: 1
+    #    21    write slot 0 = 12
+    #    22    store tail = 3
+    #    23    unlock
+    #        -> ok
+    #        enqueue 13
+    #    24    lock
+    #    25    load tail: 3
+    #        ... preempted
+    # 26-29                       dequeue -> 2
+    #    30    load head: 2
+    #    31    write slot 1 = 13
+    #    32    store tail = 0
+    #    33    unlock
+    #        -> ok
+    #    34                                        load tail: 0
+    #                                            -> empty (!)
+
+    # (!) No sequential order explains C2's dequeue -> empty, at steps 15-34.
+    # In an order that explains the earlier answers, a plain queue holds [12, 13] and answers 12.
+
+    """
+  expect explored(aba, text, "--bytes") == CommandResult { stdout: printed, stderr: cleared(6) }
+}
+
+test "--bytes takes negative values, and goes with explore's other options" with scenarios {
+  text = """
+    thread A: enqueue -1, dequeue, dequeue
+    thread B: enqueue -9223372036854775808
+    """
+  printed = """
+    # Limits: up to 4 operations and up to 1 preemption
+    # Smallest: 4 operations, 1 preemption
+
+    thread A: enqueue 255, dequeue, dequeue
+    thread B: enqueue 0
+    run A 3
+    run B 4
+    run A 7
+
+    #  step  A                     B
+    #        enqueue 255
+    #     1    load tail: 0
+    #     2    load head: 0
+    #     3    write slot 0 = 255
+    #        ... preempted
+    #   4-7                        enqueue 0 -> ok
+    #     8    store tail = 1
+    #        -> ok
+    #  9-12  dequeue -> 0
+    # 13-14  dequeue -> empty (!)
+
+    # (!) No sequential order explains A's dequeue -> empty, at steps 13-14.
+    # In an order that explains the earlier answers, a plain queue holds [255] and answers 255.
+
+    """
+  expect explored(plain_four, text, "--bytes --operations 4 --preemptions 1 --workers 2")
+    == CommandResult { stdout: printed, stderr: cleared(3) }
+}
+
+test "--bytes leaves the numbers in threads' names alone" with scenarios {
+  source = `{"capacity": 2, "enqueue": {"sync": "lock"}, "dequeue": {"sync": "lock", "order": "counter_first"}}`
+  text = """
+    thread tx300: enqueue 300, enqueue 7, enqueue 9223372036854775806
+    thread rx1000: dequeue
+    """
+  printed = """
+    # Limits: up to 4 operations and any number of preemptions
+    # Smallest: 4 operations, 2 preemptions
+
+    thread tx300: enqueue 44, enqueue 7, enqueue 254
+    thread rx1000: dequeue
+    run tx300 14
+    run rx1000 4
+    run tx300 4
+    run rx1000 2
+
+    # step  tx300                 rx1000
+    #  1-6  enqueue 44 -> ok
+    # 7-12  enqueue 7 -> ok
+    #       enqueue 254
+    #   13    lock
+    #   14    load tail: 2
+    #       ... preempted
+    #                             dequeue
+    #   15                          lock
+    #   16                          load head: 0
+    #   17                          load tail: 2
+    #   18                          store head = 1
+    #                             ... preempted
+    #   19    load head: 1
+    #   20    write slot 0 = 254
+    #   21    store tail = 3
+    #   22    unlock
+    #       -> ok
+    #   23                          read slot 0: 254
+    #   24                          unlock
+    #                             -> 254 (!)
+
+    # (!) No sequential order explains rx1000's dequeue -> 254, at steps 15-24.
+    # In an order that explains the earlier answers, a plain queue holds [44, 7] and answers 44.
+
+    """
+  expect explored(source, text, "--bytes") == CommandResult { stdout: printed, stderr: cleared(3) }
+}
+
+test "--bytes changes no refusal" with scenarios {
+  expect explored(
+    aba.replace("cas", "lock"),
+    "thread P: enqueue 434, enqueue 500\nthread C: dequeue",
+    "--bytes",
+  )
+    == CommandResult {
+      exit_code: 1,
+      stderr: cleared(3)
+        + "qshrink: nothing fails with up to 3 operations and any number of preemptions\n",
+    }
+
+  text = each("", "thread A: push 300", "thread A: enqueue 300", "thread A: enqueue 300\nrun A 6")
+  refused = shrunk(two_locks, text, "")
+  expect refused.exit_code != 0 and shrunk(two_locks, text, "--bytes") == refused
+}
+
+test "stress doesn't take --bytes" with scenarios {
+  with_tool(() => {
+    result = run_command("stress early-claim.json --bytes")
+    expect (result.exit_code, result.stdout) == (2, "") and result.stderr.contains("--bytes")
+  })
+}
+
+// The dequeue gets 263 in place of 7, and both have the low byte 7.
+const same_low_byte = """
+  thread P: enqueue 7, enqueue 8, enqueue 263
+  thread C: dequeue
+  run P 14
+  run C 3
+  run P 4
+  run C 1
+  """
+
+test "a failure that low bytes would hide isn't reported with them" with scenarios {
+  result = run_on_files(each("shrink", "explore"), late_read, same_low_byte, "--bytes")
+  expect (result.exit_code, result.stdout) == (2, "")
+  expect result.stderr.ends_with(
+    "qshrink: --bytes would hide the failure, so run this again without it\n"
+  )
 }

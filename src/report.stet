@@ -1,6 +1,7 @@
 // Lays out a finding. All but the schedule is in comments, so the report can be read as a schedule.
 import unicode
 import ./board { Counts }
+import ./byte_map { ByteMap }
 import ./explore { Limits }
 import ./finding { Finding }
 import ./history { Entry, is_unexplained }
@@ -12,11 +13,18 @@ import ./simulator { Access }
 // How a run was found, for the top of its report.
 pub type Source = shrunk(recorded: Cost, candidates: Counts) | explored(Limits)
 
+// The run doesn't fail once its values are bytes.
+pub data HiddenByBytes {}
+
 // Confirms the run from scratch, and checks that the very text that's returned reads back as it.
-pub fn report(model: Model, smallest: Run, source: Source) -> Text {
-  claim replay(model, schedule.parse(result)) returns reported
-    and is_same_run(reported, smallest)
-    and is_unexplained(model.capacity, reported.history)
+pub fn report(model: Model, smallest: Run, source: Source, in_bytes: Bool = false) -> Text {
+  claim if succeeds {
+    replay(model, schedule.parse(result)) returns reported
+      and (in_bytes or is_same_run(reported, smallest))
+      and is_unexplained(model.capacity, reported.history)
+  }
+
+  claim succeeds or in_bytes
 
   confirmed = finding.confirm(model, smallest.schedule().to_text()) catch _ {
     panic("a run's own schedule can be read and replayed")
@@ -25,9 +33,15 @@ pub fn report(model: Model, smallest: Run, source: Source) -> Text {
   found = confirmed else panic("the two checkers agree that the smallest schedule fails")
   if not found.run.is_same_as(smallest) { panic("a run's own schedule repeats it") }
 
-  text = lay_out(found, source)
+  shown = if in_bytes {
+    found.in_bytes(model, ByteMap {}) else fail HiddenByBytes {}
+  } else {
+    found
+  }
+
+  text = lay_out(shown, source)
   reread = replay(model, schedule.parse(text)) catch _ { panic("a report is a schedule") }
-  if reread != found.run { panic("all that a report adds to its schedule is comments") }
+  if reread != shown.run { panic("all that a report adds to its schedule is comments") }
   text
 }
 

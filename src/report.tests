@@ -77,3 +77,45 @@ test "a report reads back with any name that a schedule may have" (text: Text, v
   parsed = schedule.parse("thread x{text}: dequeue") catch _ { return }
   expect_read_back(parsed.threads[0], value)
 }
+
+fn last_lines_in_bytes(model: Model, text: Str) -> Text {
+  run = replay_text(model, text)
+  printed = report(model, run, :shrunk(run.cost(), Counts {}), in_bytes: true)
+  printed.lines().last_items(2).join("\n")
+}
+
+// A search of the bytes would pick an order in which the queue holds [0, 0, 2].
+test "with bytes, the last line keeps its order even where shared bytes allow another" {
+  model = Model { capacity: 3, enqueue: End { sync: :cas }, dequeue: End { sync: :cas } }
+  text = """
+    thread A: enqueue 1536, dequeue
+    thread B: enqueue 768, enqueue 2561, dequeue
+    thread D: enqueue 514
+    run A 5
+    run D 1
+    run B 12
+    run D 7
+    run A 7
+    """
+  expect last_lines_in_bytes(model, text).ends_with("a plain queue holds [0, 1, 2] and answers 0.")
+}
+
+// C gets 263 in place of 7, and then 9 in place of 8.
+test "with bytes, an answer that has become right isn't blamed" {
+  late_read = End { sync: :cas, order: :counter_first }
+  model = Model { capacity: 2, enqueue: End { sync: :lock }, dequeue: late_read }
+  text = """
+    thread P: enqueue 7, enqueue 8, enqueue 263, enqueue 9
+    thread C: dequeue, dequeue
+    run P 14
+    run C 3
+    run P 4
+    run C 4
+    run P 6
+    run C 1
+    """
+  expect last_lines_in_bytes(model, text) == """
+    # (!) No sequential order explains C's dequeue -> 9, at steps 23-32.
+    # In an order that explains the earlier answers, a plain queue holds [8, 7] and answers 8.
+    """
+}
