@@ -49,3 +49,5 @@
 - A candidate that `explore` can't decide could change the answer if it comes before every one that
   fails, in the order by which the report is chosen. One that comes later is ignored.
 - If `--bytes` makes the blamed answer right, and a later one is still wrong, the blame goes to that one.
+- Where low bytes would hide the failure, a value from 0 to 255 still stays as it is, and equal values
+  stay equal. The blamed answer is changed first, to the next byte up that the fewest values have.

@@ -3,9 +3,10 @@ import ./exhaustive { Violation }
 import ./history { Answer, Call, Entry }
 import ./simulator { Operation }
 
-pub data ByteMap {}
+// A value gets its low byte, unless it has a stand-in.
+pub data ByteMap { stand_ins: Map<Int, u8> = Map() }
 
-pub fn ByteMap.byte(self, value: Int) -> u8 { u8.wrap(value) }
+pub fn ByteMap.byte(self, value: Int) -> u8 { @stand_ins.get(value) else u8.wrap(value) }
 
 pub fn ByteMap.call(self, call: Call) -> Call {
   if call is :enqueue(value) { :enqueue(@byte(value)) } else { call }

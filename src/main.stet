@@ -94,7 +94,7 @@ fn read_recording(model: Model, file: cli.File) -> (Run, Text?) {
 
 fn report_or_refuse(model: Model, smallest: Run, source: Source, in_bytes: Bool) -> Text {
   report(model, smallest, source, in_bytes) catch _ {
-    fail Failure.bad_input("--bytes would hide the failure, so run this again without it")
+    fail Failure.bad_input("no bytes were found that keep the failure, so leave out --bytes")
   }
 }
 

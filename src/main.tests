@@ -887,10 +887,69 @@ const same_low_byte = """
   run C 1
   """
 
-test "a failure that low bytes would hide isn't reported with them" with scenarios {
-  result = run_on_files(each("shrink", "explore"), late_read, same_low_byte, "--bytes")
-  expect (result.exit_code, result.stdout) == (2, "")
-  expect result.stderr.ends_with(
-    "qshrink: --bytes would hide the failure, so run this again without it\n"
-  )
+test "a value whose low byte would hide the failure gets another, and the report says so"
+    with scenarios {
+  printed = """
+    # Smallest: 4 operations, 2 preemptions
+    # Low bytes alone would hide the failure, so:
+    #   P's operation 3 enqueues 9 in place of 7
+
+    thread P: enqueue 7, enqueue 8, enqueue 9
+    thread C: dequeue
+    run P 14
+    run C 3
+    run P 4
+    run C 1
+
+    # step  P                   C
+    #  1-6  enqueue 7 -> ok
+    # 7-12  enqueue 8 -> ok
+    #       enqueue 9
+    #   13    lock
+    #   14    load tail: 2
+    #       ... preempted
+    #                           dequeue
+    #   15                        load head: 0
+    #   16                        load tail: 2
+    #   17                        cas head 0 to 1
+    #                           ... preempted
+    #   18    load head: 1
+    #   19    write slot 0 = 9
+    #   20    store tail = 3
+    #   21    unlock
+    #       -> ok
+    #   22                        read slot 0: 9
+    #                           -> 9 (!)
+
+    # (!) No sequential order explains C's dequeue -> 9, at steps 15-22.
+    # In an order that explains the earlier answers, a plain queue holds [7, 8] and answers 7.
+
+    """
+  expect explored(late_read, same_low_byte, "--bytes") == CommandResult {
+    stdout: "# Limits: up to 4 operations and any number of preemptions\n{printed}",
+    stderr: cleared(3),
+  }
+
+  result = shrunk(late_read, same_low_byte, "--bytes")
+  expect result.stdout.cut_text("# Low").1 == printed.cut_text("# Low").1
+  expect result.stderr == shrunk(late_read, same_low_byte, "").stderr
+
+  again = shrunk(late_read, result.stdout, "")
+  expect (again.exit_code, again.stderr) == (0, "")
+}
+
+// C gets 257 in place of 1, 2 or 3, which were enqueued together. Those are the bytes that are
+// tried for it, since none is free. No search is known to end at such a run, so this one is made by
+// hand.
+test "if no bytes are found that fail, there's no report" {
+  dequeue = End { sync: :cas, order: :counter_first }
+  crowded = Model { capacity: 256, enqueue: End { sync: :cas, order: :counter_first }, dequeue }
+  var text = "thread A: enqueue 1\nthread B: enqueue 2\nthread D: enqueue 3\nthread C: dequeue\n"
+  for value in 4..=257 { text.add("thread P: enqueue {value}\n") }
+  text.add("run A 3\nrun B 3\nrun D 4\nrun B 1\nrun A 1\nrun P {4 * 253}\nrun C 3\nrun P 4\n")
+
+  run = samples.replay_text(crowded, text)
+  source = Source.shrunk(run.cost(), board.Counts {})
+  expect report_or_refuse(crowded, run, source, false).contains("explains C's dequeue -> 257,")
+  expect report_or_refuse(crowded, run, source, true) fails :bad_input(_)
 }

@@ -4,6 +4,7 @@ import ./board { Counts }
 import ./byte_map { ByteMap }
 import ./explore { Limits }
 import ./finding { Finding }
+import ./fitting { fit }
 import ./history { Entry, is_unexplained }
 import ./model { Model }
 import ./replay { Cost, Run, is_same_run, replay }
@@ -13,7 +14,7 @@ import ./simulator { Access }
 // How a run was found, for the top of its report.
 pub type Source = shrunk(recorded: Cost, candidates: Counts) | explored(Limits)
 
-// The run doesn't fail once its values are bytes.
+// No bytes were found for the run's values with which it still fails.
 pub data HiddenByBytes {}
 
 // Confirms the run from scratch, and checks that the very text that's returned reads back as it.
@@ -33,21 +34,22 @@ pub fn report(model: Model, smallest: Run, source: Source, in_bytes: Bool = fals
   found = confirmed else panic("the two checkers agree that the smallest schedule fails")
   if not found.run.is_same_as(smallest) { panic("a run's own schedule repeats it") }
 
-  shown = if in_bytes {
-    found.in_bytes(model, ByteMap {}) else fail HiddenByBytes {}
-  } else {
-    found
-  }
+  if not in_bytes { return checked_text(model, found, source, "") }
 
-  text = lay_out(shown, source)
+  (fitted, bytes) = fit(model, found) else fail HiddenByBytes {}
+  checked_text(model, fitted, source, stand_in_note(found.run, bytes))
+}
+
+fn checked_text(model: Model, finding: Finding, source: Source, note: Str) -> Text {
+  text = lay_out(finding, source, note)
   reread = replay(model, schedule.parse(text)) catch _ { panic("a report is a schedule") }
-  if reread != shown.run { panic("all that a report adds to its schedule is comments") }
+  if reread != finding.run { panic("all that a report adds to its schedule is comments") }
   text
 }
 
-fn lay_out(finding: Finding, source: Source) -> Text {
+fn lay_out(finding: Finding, source: Source, note: Str) -> Text {
   [
-    comment(summary(finding.run.cost(), source)),
+    comment(summary(finding.run.cost(), source)) + comment(note),
     finding.schedule_text,
     comment(history_table(finding.run, finding.violation.culprit)),
     comment(explanation(finding)),
@@ -70,6 +72,21 @@ fn summary(smallest: Cost, source: Source) -> Text {
     }
     :explored(limits) => "Limits: {limits}\nSmallest: {smallest}"
   }
+}
+
+// Lists the enqueues that don't have their low byte, if any, so that they can still be matched to
+// the recording.
+fn stand_in_note(original: Run, bytes: ByteMap) -> Text {
+  var counts = List.filled(original.threads.size, 0), lines = ""
+  for operation in original.operations {
+    counts[operation.thread] += 1
+    if operation.call is :enqueue(value) and bytes.byte(value) != u8.wrap(value) {
+      place = "{original.threads[operation.thread]}'s operation {counts[operation.thread]}"
+      lines.add("  {place} enqueues {bytes.byte(value)} in place of {u8.wrap(value)}\n")
+    }
+  }
+
+  if lines.is_empty() { "" } else { "Low bytes alone would hide the failure, so:\n{lines}" }
 }
 
 fn comment(text: Str) -> Text { text.lines().map(line => "# {line}\n").join("") }

@@ -1,6 +1,7 @@
 import random
 import ./exhaustive
 import ./model { End }
+import ./plain
 import ./samples { random_run, replay_text, unguarded }
 
 test "interrupted operations are shown step by step, and undecided candidates are counted" {
@@ -118,4 +119,49 @@ test "with bytes, an answer that has become right isn't blamed" {
     # (!) No sequential order explains C's dequeue -> 9, at steps 23-32.
     # In an order that explains the earlier answers, a plain queue holds [8, 7] and answers 8.
     """
+}
+
+// Changes each number in the text that's too large to be anything but a value, in a short run.
+fn with_low_bytes(text: Str) -> Text {
+  var changed = ""
+  for part in text.bytes.chunks_by(byte => byte.is_digit()) {
+    if part.to_int() is some(number) and number >= 256 {
+      changed.add_int(number % 256)
+    } else {
+      changed.add(part.utf8_lossy())
+    }
+  }
+
+  changed
+}
+
+// The values are all different, but have only a few low bytes between them.
+test "with bytes, a report still fails, and has low bytes unless they would pass" (seed: u64) {
+  var rng = random.new(seed)
+  model = plain.random_model(edit rng)
+  for size in 2..12 {
+    var drawn = random_run(edit rng, model, size).schedule()
+    for at in 0..size {
+      if drawn.operations[at].call is :dequeue { continue }
+      drawn.operations[at].call = :enqueue(256 * at + rng.below(3))
+    }
+
+    run = replay_text(model, drawn.to_text())
+    violation = exhaustive.find_violation(model.capacity, [], run.history) else continue
+    source = Source.shrunk(run.cost(), Counts {})
+    printed = report(model, run, source, in_bytes: true)
+    reread = replay_text(model, printed)
+    expect with_low_bytes(printed) == printed
+    expect exhaustive.find_violation(model.capacity, [], reread.history) is not none
+    expect reread.schedule().bursts == run.schedule().bursts
+
+    low = replay_text(model, with_low_bytes(drawn.to_text()))
+    low_violation = exhaustive.find_violation(model.capacity, [], low.history)
+    changes = List.filled_by(size, at => Int(reread.operations[at] != low.operations[at])).sum()
+    expect (changes > 0) == (low_violation is none)
+    expect printed.count(" in place of ") == changes
+    if low_violation?.culprit.ended == violation.culprit.ended {
+      expect printed.words().list() == with_low_bytes(report(model, run, source)).words().list()
+    }
+  }
 }
