@@ -1,13 +1,26 @@
 // Chooses bytes for a finding's values with which it still fails. Low bytes may not do: a dequeue
 // that gets 263 in place of 7 looks right once both are written as 7.
 import ./byte_map { ByteMap }
-import ./finding { Finding }
+import ./finding { Finding, is_right }
+import ./history { is_unexplained }
 import ./model { Model }
+import ./replay { has_same_turns }
 
 // Uses low bytes if they keep the failure. Otherwise it gives the values that share a byte another,
 // one at a time, until the failure is back. With up to 256 values that always works, since at worst
 // each ends up with a byte of its own. With more, it may return none.
 pub fn fit(model: Model, original: Finding) -> (Finding, ByteMap)? {
+  proved require is_right(model.capacity, original)
+  claim if result is some((found, bytes)) {
+    found.run.history == bytes.history(original.run.history)
+      and has_same_turns(found.run, original.run)
+      and is_right(model.capacity, found)
+  }
+
+  // Low bytes are used exactly when they keep the failure.
+  claim (result is some((_, bytes)) and bytes.stand_ins.is_empty())
+    == is_unexplained(model.capacity, ByteMap {}.history(original.run.history))
+
   var bytes = ByteMap {}
   if original.in_bytes(model, bytes) is some(found) { return (found, bytes) }
 

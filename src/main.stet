@@ -10,8 +10,8 @@ import ./history { is_unexplained }
 import ./interleavings { Room }
 import ./model { Model }
 import ./ordering { comes_from }
-import ./replay { Run, find_early_stop, gives_every_step, is_same_run, replay }
-import ./report { Source, report }
+import ./replay { Run, find_early_stop, gives_every_step, replay }
+import ./report { Source, report, stands_for }
 import ./schedule { Schedule }
 import ./shrink { WorkerCount, shrink }
 import ./stress
@@ -104,7 +104,7 @@ fn run_shrink(model: Model, take recorded: Run, early_stop: Text?, options: Shri
     replay(model, schedule.parse(result)) returns reported
       and is_unexplained(model.capacity, reported.history)
       and last shrink returned outcome
-      and (options.bytes or is_same_run(reported, outcome.smallest))
+      and stands_for(reported, outcome.smallest, options.bytes)
       and comes_from(outcome.smallest, old recorded)
       and not (old recorded).cost().is_below(reported.cost())
   }
@@ -144,7 +144,7 @@ fn run_explore(
     replay(model, schedule.parse(result)) returns reported
       and is_unexplained(model.capacity, reported.history)
       and last explore returned :smallest(found)
-      and (options.bytes or is_same_run(reported, found))
+      and stands_for(reported, found, options.bytes)
   }
 
   claim if succeeds {

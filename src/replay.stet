@@ -123,6 +123,26 @@ pub fn Run.is_same_as(self, other: Run) -> Bool {
   true
 }
 
+// Whether the runs are the same size, and give each step to the same thread, whatever their values.
+pub spec fn has_same_turns(run: Run, other: Run) -> Bool {
+  run.cost() == other.cost()
+    and run.steps.size == other.steps.size
+    and every at, step in run.steps {
+      run.threads.get(step.thread) == other.threads.get(other.steps[at].thread)
+    }
+}
+
+pub fn Run.takes_same_turns_as(self, other: Run) -> Bool {
+  claim result == has_same_turns(self, other)
+
+  if @steps.size != other.steps.size or @cost() != other.cost() { return false }
+  for at, step in @steps {
+    if @threads[step.thread] != other.threads[other.steps[at].thread] { return false }
+  }
+
+  true
+}
+
 pub table Obstacle | message: LogLine {
   finished         | "has finished its operations"
   blocked          | "is waiting for a lock"

@@ -1,13 +1,13 @@
 // Lays out a finding. All but the schedule is in comments, so the report can be read as a schedule.
 import unicode
 import ./board { Counts }
-import ./byte_map { ByteMap }
+import ./byte_map { ByteMap, has_only_bytes }
 import ./explore { Limits }
 import ./finding { Finding }
 import ./fitting { fit }
 import ./history { Entry, is_unexplained }
 import ./model { Model }
-import ./replay { Cost, Run, is_same_run, replay }
+import ./replay { Cost, Run, has_same_turns, is_same_run, replay }
 import ./schedule
 import ./simulator { Access }
 
@@ -17,11 +17,20 @@ pub type Source = shrunk(recorded: Cost, candidates: Counts) | explored(Limits)
 // No bytes were found for the run's values with which it still fails.
 pub data HiddenByBytes {}
 
+// Whether a report that reads back as `reported` shows the run that was found.
+pub spec fn stands_for(reported: Run, found: Run, in_bytes: Bool) -> Bool {
+  if in_bytes {
+    has_same_turns(reported, found) and has_only_bytes(reported.history)
+  } else {
+    is_same_run(reported, found)
+  }
+}
+
 // Confirms the run from scratch, and checks that the very text that's returned reads back as it.
 pub fn report(model: Model, smallest: Run, source: Source, in_bytes: Bool = false) -> Text {
   claim if succeeds {
     replay(model, schedule.parse(result)) returns reported
-      and (in_bytes or is_same_run(reported, smallest))
+      and stands_for(reported, smallest, in_bytes)
       and is_unexplained(model.capacity, reported.history)
   }
 
