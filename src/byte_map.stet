@@ -93,7 +93,6 @@ proof fn order_carries_over(
     spec after = plain_items(capacity, items, first.call)
     prove after.map(item => Int(bytes.byte(item)))
       == plain_items(capacity, new_items, bytes.call(first.call))
-    prove new_order[1..] == order[1..].map(entry => bytes.entry(entry))
     order_carries_over(bytes, capacity, after, order[1..], violation)
   }
 }
