@@ -41,7 +41,7 @@ result can differ from run to run. `stress --help` lists the options for threads
 | Exit code | Meaning |
 |-|-|
 | 1 | The schedule gives every step and doesn't fail, or `stress` or `explore` found none that fails |
-| 2 | A bad option or model, or a schedule that can't be read or has no operations. For `shrink`, also one that doesn't fit the model, or stops early and doesn't fail |
+| 2 | A bad option or model, or a schedule that can't be read or has no operations. For `shrink`, also one that doesn't fit the model, or stops early and doesn't fail. With `--bytes`, also a failure for which no bytes were found |
 | 3 | The output couldn't be written |
 | 4 | The recorded history has too many possible orders to check, or for `explore`, so has a candidate that could change the answer |
 
@@ -137,6 +137,37 @@ those lines say how far it got. These times are from four cores:
 | mended.json | recorded.txt's, with `--operations 10` | nothing fails | 1.3 s |
 | mended.json | recorded.txt's, with `--operations 13` | nothing fails | 18 s |
 
+## Values that fit in a byte
+With `--bytes`, `shrink` and `explore` search as usual, and then write each value in the report as its
+low byte: its remainder on dividing by 256. So 434 is written as 178, 256 as 0, and -1 as 255. Names,
+counters, slots, steps and counts stay as they are.
+
+    tmp/main stress examples/early-claim.json > tmp/recorded.txt
+    tmp/main shrink examples/early-claim.json tmp/recorded.txt --workers 1 --bytes
+
+That prints the report at the top of this page, with these lines among those that change:
+
+```text
+thread P2: enqueue 178
+#    8    write slot 0 = 178
+# In an order that explains the earlier answers, a plain queue holds [178] and answers 178.
+```
+
+**The report still fails with the bytes that it shows.** Low bytes alone can't promise that: if a
+dequeue gets 263 in place of 7, it looks right once both are written as 7. Only where the schedule
+would then pass, one or more values get another byte, and the top of the report says which:
+
+```text
+# Low bytes alone would hide the failure, so:
+#   P's operation 3 enqueues 9 in place of 7
+
+thread P: enqueue 7, enqueue 8, enqueue 9
+```
+
+Here the third operation on P's line was recorded with a value whose low byte is 7. If a report has
+more than 256 different values, it's possible that no bytes are found with which it fails. Then
+nothing is printed, and the exit code is 2.
+
 ## What's proved
 The proofs are about calls that return. They don't show that a search or the last check ends, or
 that a search gets far.
@@ -171,6 +202,9 @@ that a search gets far.
   and only after their round has found nothing. "Nothing fails" comes only once every size that the
   search was given has been cleared. A round's best is the least that its workers offer, by
   preemptions and then by kept numbers.
+- **`--bytes`.** Every value that a report's operations enqueue or answer is from 0 to 255, when it's
+  read back. They're all low bytes exactly when no order explains the history with low bytes. The
+  blame, and the order that's handed to the report for its last line, are true of the bytes.
 
 ## What's checked on every run
 It's proved that `shrink` and `explore` only print a report that has passed these checks. That they
@@ -178,7 +212,8 @@ pass is only tested, and if one failed, the program would panic.
 
 - The very text that's printed, parsed and replayed from scratch, gives a history that no sequential
   order of a plain queue explains. The exhaustive search is the judge.
-- That replay has the same steps, history and size as the workers' best.
+- That replay has the same steps, history and size as the workers' best. With `--bytes` it has the
+  same size, gives each step to the same thread, and has the same history but for its values.
 - The best's operations are the recording's, in the same order, with none or some left out. For
   `shrink` it's no larger than the recording, and for `explore` it's within your limits. A proof
   can't follow a value from one core to another, so this joins what's proved of each worker to what's
@@ -188,6 +223,8 @@ pass is only tested, and if one failed, the program would panic.
 - The queue's algorithm: what each step reads and writes, when it locks, and what it answers.
 - Reading models and schedules. "Parsed" above means by this program's own parser.
 - The report's layout and wording, and the exit codes.
+- With `--bytes`: the values in the table and the last two lines, which other bytes are chosen and
+  how they're listed, and that some are always found for up to 256 different values.
 - What's said of a schedule that stops early: its words and numbers, that the warning comes first, and
   that it's also given with exit code 4.
 - `shrink`'s faster checker, against the exhaustive one. It alone decides that a recording doesn't
