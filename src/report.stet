@@ -34,7 +34,13 @@ pub fn report(model: Model, smallest: Run, source: Source, in_bytes: Bool = fals
       and is_unexplained(model.capacity, reported.history)
   }
 
-  claim succeeds or in_bytes
+  claim if succeeds and in_bytes {
+    last fit(_, original) returned some((fitted, _))
+      and is_same_run(original.run, smallest)
+      and replay(model, schedule.parse(result)) == fitted.run
+  }
+
+  claim if fails { in_bytes and last fit returned none }
 
   confirmed = finding.confirm(model, smallest.schedule().to_text()) catch _ {
     panic("a run's own schedule can be read and replayed")
