@@ -189,22 +189,25 @@ that a search gets far.
   in its history are in their old order too.
 - **Undecided candidates.** `shrink` only counts a run as failing if the workers' checker rejects it.
   A candidate that the checker gives up on is counted, and goes no further.
-- **The exhaustive search** finds a violation exactly when no sequential order explains a history.
-  No order explains the culprit's answer along with those given before it. Some order does explain
-  those earlier answers, and in it the culprit finds the items, and would get the answer, that the
-  search hands to the report for its last line.
-- **`explore`'s search of interleavings** passes over none. Given each thread's calls, if any
-  interleaving within the limit fails or can't be decided, the search says so, with no more
-  preemptions than that one has. That holds however little memory it has. It goes by the search's own
-  way of taking steps and judging them, in which threads that make the same calls begin in order.
-  That and the choice of calls are only tested, so "`explore` misses nothing" isn't proved as a whole.
-- **`explore`'s rounds.** There's one for each size. Sizes are logged as cleared in order, once each,
-  and only after their round has found nothing. "Nothing fails" comes only once every size that the
-  search was given has been cleared. A round's best is the least that its workers offer, by
-  preemptions and then by kept numbers.
-- **`--bytes`.** Every value that a report's operations enqueue or answer is from 0 to 255, when it's
-  read back. They're all low bytes exactly when no order explains the history with low bytes. The
-  blame, and the order that's handed to the report for its last line, are true of the bytes.
+- **The exhaustive search,** which judges every report, finds a fault exactly when no sequential order
+  explains a history. No order explains the blamed answer along with those given before it. Some order
+  does explain those earlier answers. In it, a plain queue holds the items, and gives the answer, that
+  the search hands to the report for its last line.
+- **`explore`'s search of interleavings.** For one choice of operations, if an interleaving within the
+  limit fails or can't be decided, the search says so, and counts no more preemptions than that one
+  has. That holds however little memory it has. The proof takes on trust how the search runs steps and
+  judges them, and that threads which make the same calls need only begin in order.
+- **`explore`'s rounds.** There's one for each number of operations. Those numbers are logged as
+  cleared in order, once each, and only after their round reports no failure. "Nothing fails" comes
+  only once all of them have been cleared. A round keeps the best failure that its workers offer: the
+  one with the fewest preemptions, and then the lowest kept numbers.
+- **`--bytes`.** Each value is given a byte from 0 to 255. They're all low bytes if the history still
+  fails with low bytes, and only then. The blame, and the order that's handed to the report for its
+  last line, are true of the bytes.
+
+**It isn't proved that `explore` misses nothing.** What the proof of its search takes on trust is only
+tested. So is that it searches every size and choice of operations that it should, and that a round
+reports the best that it kept.
 
 ## What's checked on every run
 It's proved that `shrink` and `explore` only print a report that has passed these checks. That they
@@ -212,8 +215,10 @@ pass is only tested, and if one failed, the program would panic.
 
 - The very text that's printed, parsed and replayed from scratch, gives a history that no sequential
   order of a plain queue explains. The exhaustive search is the judge.
-- That replay has the same steps, history and size as the workers' best. With `--bytes` it has the
-  same size, gives each step to the same thread, and has the same history but for its values.
+- That replay has the same steps, history and size as the workers' best.
+- With `--bytes`, it instead has the same size, gives each step to the same thread, and has the same
+  history with the chosen byte in place of each value. So every value that the printed schedule
+  enqueues or answers is from 0 to 255.
 - The best's operations are the recording's, in the same order, with none or some left out. For
   `shrink` it's no larger than the recording, and for `explore` it's within your limits. A proof
   can't follow a value from one core to another, so this joins what's proved of each worker to what's
