@@ -603,6 +603,67 @@ test "explore refuses a file as shrink does" with scenarios {
   expect explored(aba, text, "") == CommandResult { exit_code: 2, stderr: "qshrink: {message}\n" }
 }
 
+// The first three lines that `stress` writes for aba.json, which have only the producers.
+fn aba_producers() -> Text {
+  var text = ""
+  with_tool(() => {
+    write_file("m.json", aba)
+    text = run_command("stress m.json").stdout.lines()[..3].map(line => "{line}\n").join("")
+  })
+
+  text
+}
+
+const twelve = """
+  # 12 operations, 2 preemptions, 47 steps
+  thread P1: enqueue 1, enqueue 2, enqueue 3
+  thread P2: enqueue 4, enqueue 5, enqueue 6
+  thread C1: dequeue, dequeue, dequeue
+  thread C2: dequeue, dequeue, dequeue
+  """
+
+test "explore refuses a recording with fewer operations than its first line gives" with scenarios {
+  (source, text, options, counts) = each(
+    (aba, aba_producers(), "--operations 7", "500 of the 1,000"),
+    (early_claim, copy twelve.trim_suffix(", dequeue"), "--bytes", "11 of the 12"),
+  )
+  expect explored(source, text, options) == CommandResult {
+    exit_code: 2,
+    stderr: "qshrink: s.txt has {counts} operations that its first line gives\n",
+  }
+}
+
+test "without that line, part of a recording can be explored" with scenarios {
+  part = aba_producers().cut('\n').1 else panic("there are three lines")
+  expect explored(aba, part, "--operations 7") == CommandResult {
+    exit_code: 1,
+    stderr: cleared(7)
+      + "qshrink: nothing fails with up to 7 operations and any number of preemptions\n",
+  }
+}
+
+test "a recording with all its operations needs no run lines, and may have more" with scenarios {
+  (more, count) = each(("", 12), ("\nthread C2: dequeue", 13))
+  result = explored(early_claim, twelve + more, "")
+  expect (result.exit_code, result.stderr) == (0, cleared(1))
+  expect result.stdout.starts_with("""
+    # Limits: up to {count} operations and any number of preemptions
+    # Smallest: 2 operations, 1 preemption
+
+    thread P1: enqueue 1
+    thread C1: dequeue
+    run P1 3
+    run C1 4
+    run P1 1
+    """)
+}
+
+test "the count in a report's first line isn't that of its file" with scenarios {
+  result = explored(early_claim, early_claim_report, "")
+  expect (result.exit_code, result.stderr) == (0, cleared(1))
+  expect result.stdout.cut_text("\n\n").1 == early_claim_report.cut_text("\n\n").1
+}
+
 test "explore refuses a bad option or model" with scenarios {
   (source, options) = each(
     (aba, "--operations 0"),
