@@ -633,6 +633,29 @@ test "explore refuses a recording with fewer operations than its first line give
   }
 }
 
+test "wherever a recording is cut, explore answers for all of its operations or refuses it" (
+  seed: Int,
+  mixed: Bool,
+) with scenarios {
+  set_time_limit(120s)
+
+  with_tool(() => {
+    workload = "--producers 1 --consumers 1 --mixed {Int(mixed)} --operations 2"
+    whole = run_command("stress early-claim.json {workload} --seed {seed}").stdout
+    count = schedule.parse(whole).operations.size
+    for end in 0..whole.size {
+      write_file("cut", whole[..end])
+      result = run_command("explore early-claim.json cut --workers 1")
+      if (schedule.parse(whole[..end]).operations.size catch _ { 0 }) == count {
+        expect result.stdout.starts_with("# Limits: up to {count} operations and any number")
+      } else {
+        expect (result.exit_code, result.stdout) == (2, "")
+        expect not result.stderr.contains("cleared")
+      }
+    }
+  })
+}
+
 test "without that line, part of a recording can be explored" with scenarios {
   part = aba_producers().cut('\n').1 else panic("there are three lines")
   expect explored(aba, part, "--operations 7") == CommandResult {
