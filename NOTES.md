@@ -28,6 +28,7 @@
 11. The same files and limits give `explore` the same output, with any number of workers.
 12. With `--bytes`, every value in a report is from 0 to 255. Each is the recorded value's low byte,
     unless the schedule wouldn't fail with low bytes. Rules 1 and 10 hold of the bytes as printed.
+13. `explore` never answers for a file with fewer operations than its `stress` line gives.
 
 ## Other rules
 - An operation starts at its first step and ends at its last, so waiting for a lock isn't part of it.
@@ -45,6 +46,8 @@
 - A dequeue from a slot that was never written gets `garbage`, which no order explains.
 - A candidate that the checker can't decide is never taken as the best.
 - For `explore`, a `run` line can't be read if no earlier line names its thread, as for `shrink`.
+- The `stress` line has to be written just as `stress` writes it, commas included, apart from a byte
+  order mark before it and spaces after it. A file may have more operations than it gives.
 - A `thread` line with no operations still fixes that thread's place in `explore`'s order for ties.
 - A candidate that `explore` can't decide could change the answer if it comes before every one that
   fails, in the order by which the report is chosen. One that comes later is ignored.

@@ -41,7 +41,7 @@ result can differ from run to run. `stress --help` lists the options for threads
 | Exit code | Meaning |
 |-|-|
 | 1 | The schedule gives every step and doesn't fail, or `stress` or `explore` found none that fails |
-| 2 | A bad option or model, or a schedule that can't be read or has no operations. For `shrink`, also one that doesn't fit the model, or stops early and doesn't fail. With `--bytes`, also a failure for which no bytes were found |
+| 2 | A bad option or model, or a schedule that can't be read or has no operations. For `shrink`, also one that doesn't fit the model, or stops early and doesn't fail. For `explore`, also one with fewer operations than its first line gives. With `--bytes`, also a failure for which no bytes were found |
 | 3 | The output couldn't be written |
 | 4 | The recorded history has too many possible orders to check, or for `explore`, so has a candidate that could change the answer |
 
@@ -86,6 +86,12 @@ with `warn:` in place of `qshrink:`.
 model allows. Each keeps its thread, its order and its value. The options limit a candidate to N
 operations and K preemptions. The `run` lines have to be readable, but aren't used, so they may be
 missing, stop early or not fit the model.
+
+If the file's first line is the one that `stress` writes, such as
+`# 1,000 operations, 80 preemptions, 3,144 steps`, and the file has fewer operations than that,
+`explore` refuses it with exit code 2. To explore part of a recording, delete that line.
+
+    qshrink: s.txt has 500 of the 1,000 operations that its first line gives
 
 Here's the whole job. Record a failure, shrink it, and explore what's left:
 
@@ -178,6 +184,8 @@ that a search gets far.
 - **Schedules that stop early.** `shrink` only says that a history is linearizable if the file has
   operations and gives every one of their steps. Its report comes with one warning if the file
   doesn't give every step, and with none if it does.
+- **Recordings that are cut short.** `explore` never searches a file with fewer operations than the
+  number that's read from its first line. Reading that line is only tested.
 - **Preemptions.** A run's count is the number of switches away from a thread that had another step
   to take, unless that step takes a lock that was held at the switch. This goes by the finished
   run's own steps. No step takes a lock that's held.
@@ -267,5 +275,10 @@ enqueue its own value makes that far less likely.
 
 `stress` passes over a run that it can't decide, and doesn't say so. Its "no failure" could hide one.
 
-A file that's cut where all the operations so far have ended, and before the `thread` lines of the
-rest, can't be told from a whole one. `stress` writes every `thread` line first.
+`explore` only notices a cut that leaves a line it can't read, no operations, or fewer than the
+`stress` line gives. So it misses any other cut in a file without that line, such as a report or a
+recording from your board. Even with the line, it misses a cut in the digits of the last operation's
+value, and one among the `run` lines, which it doesn't use.
+
+For `shrink`, a file that's cut where all the operations so far have ended, and before the `thread`
+lines of the rest, can't be told from a whole one. `stress` writes every `thread` line first.

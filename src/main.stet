@@ -63,15 +63,28 @@ fn read_model(file: cli.File) -> Model {
   model.parse(source) catch e { fail Failure.bad_input("{file.path()}: {e}") }
 }
 
-fn read_schedule(file: cli.File) -> Schedule {
+// Returns it with the number of operations that its first line gives, if any.
+fn read_schedule(file: cli.File) -> (Schedule, Int?) {
   text = io.read_text(file.path()) catch e { fail Failure.bad_input("{e}") }
-  schedule.parse(text) catch e {
+  recorded = schedule.parse(text) catch e {
     fail Failure.bad_input("{file.path()}: line {e.line_number}: {e.problem.message}")
   }
+
+  (recorded, schedule.stated_operations(text))
 }
 
 fn refuse_if_empty(recorded: Schedule, file: cli.File) {
   if recorded.operations.is_empty() { fail Failure.bad_input("{file.path()} has no operations") }
+}
+
+fn refuse_if_cut_short(recorded: Schedule, stated: Int?, file: cli.File) {
+  count = recorded.operations.size
+  if stated is some(whole) and count < whole {
+    fail Failure.bad_input(
+      "{file.path()} has {count.with_commas()} of the {whole.with_commas()} operations "
+        + "that its first line gives"
+    )
+  }
 }
 
 // Returns the file's run, with a message for the user if the file stops before the run does.
@@ -80,7 +93,7 @@ fn read_recording(model: Model, file: cli.File) -> (Run, Text?) {
     last io.read_text returned source and result.0 == replay(model, schedule.parse(source))
   }
 
-  recorded = read_schedule(file)
+  (recorded, _) = read_schedule(file)
   run = replay(model, recorded) catch e {
     fail Failure.bad_input(
       "{file.path()} doesn't fit the model: at step {e.step_number}, {e.thread} {e.obstacle.message}"
@@ -173,7 +186,8 @@ fn run_stress(model: Model, options: StressOptions) -> Text {
   workload = stress.Workload { producers, consumers, mixed, operations }
   run = stress.find_failure(model, workload, seed, runs)
     else fail Failure.nothing_fails("no failure in {runs.with_noun("run", "runs")}")
-  "# {run.cost()}, {run.steps.size.with_noun("step", "steps")}\n{run.schedule().to_text()}"
+  heading = schedule.heading(run.operations.size, run.cost().preemptions, run.steps.size)
+  "{heading}\n{run.schedule().to_text()}"
 }
 
 fn run_command_line(command: Command) {
@@ -187,6 +201,14 @@ fn run_command_line(command: Command) {
       and schedule.parse(source) returns recorded
       and last run_explore(model, recorded, options, _) returned text
       and io.printed() == text
+  }
+
+  // No search begins on a file with fewer operations than its first line gives.
+  claim before run_explore(_, recorded, _, _) {
+    last io.read_text returned source
+      and if schedule.stated_operations(source) is some(stated) {
+        recorded.operations.size >= stated
+      }
   }
 
   // A queue never passes on steps that weren't recorded, or on no operations at all.
@@ -216,8 +238,9 @@ fn run_command_line(command: Command) {
     }
     :explore(model_file, schedule_file, options) => {
       model = read_model(model_file)
-      recorded = read_schedule(schedule_file)
+      (recorded, stated) = read_schedule(schedule_file)
       refuse_if_empty(recorded, schedule_file)
+      refuse_if_cut_short(recorded, stated, schedule_file)
       run_explore(model, recorded, options)
     }
     :stress(model_file, options) => run_stress(read_model(model_file), options)

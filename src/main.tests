@@ -596,6 +596,11 @@ test "explore refuses a file as shrink does" with scenarios {
   (text, message) = each(
     ("# nothing was recorded\nthread A:\n", "s.txt has no operations"),
     ("thread A:\nrun A 1", "s.txt has no operations"),
+    ("# 2 operations, 1 preemption, 8 steps\n", "s.txt has no operations"),
+    (
+      "# 2 operations, 1 preemption, 8 steps\nthread A: dequeue, deq",
+      "s.txt: line 2: expected `enqueue INTEGER` or `dequeue`",
+    ),
     ("\nthread A: push 1", "s.txt: line 2: expected `enqueue INTEGER` or `dequeue`"),
     ("thread A: dequeue\nrun A 0", "s.txt: line 2: the number of steps must be at least 1"),
     ("thread A: dequeue\nrun B 1", "s.txt: line 2: no earlier line gives this thread's operations"),

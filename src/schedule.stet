@@ -83,6 +83,20 @@ fn Parser.add_burst(edit self, name: Str, count: Str) {
   @schedule.bursts.push(Burst { thread, steps })
 }
 
+// The line that `stress` puts before a schedule.
+pub fn heading(operations: Int, preemptions: Int, steps: Int) -> Text {
+  "# {operations.with_noun("operation", "operations")}, "
+    + "{preemptions.with_noun("preemption", "preemptions")}, {steps.with_noun("step", "steps")}"
+}
+
+// The number of operations that the text's first line gives, if that's a heading.
+pub fn stated_operations(text: Str) -> Int? {
+  line = text.trim_prefix("\u{feff}").cut('\n').0.trim_end()
+  numbers = line.words().filter_map(word => word.replace(",", "").to_int())
+  [operations, preemptions, steps] = numbers[..] else return none
+  if line == heading(operations, preemptions, steps) { operations } else { none }
+}
+
 // Leaves out the threads that have no operations.
 pub fn Schedule.to_text(self) -> Text {
   var calls = List.filled(@threads.size, List<Text>()), text = ""

@@ -36,3 +36,23 @@ test "a mistake is reported with its line" {
   )
   expect parse("thread A: dequeue\n{line}\n") fails InvalidLine { line_number: 2, problem }
 }
+
+test "a heading's count is read back, however the file begins and its lines end" (
+  operations: Size,
+  preemptions: Size,
+  steps: Size,
+) {
+  (before, after) = each(("", ""), ("", "\n{sample}"), ("\u{feff}", "\r\n{sample}"))
+  expect stated_operations("{before}{heading(operations, preemptions, steps)}{after}") == operations
+}
+
+test stated_operations {
+  "# 1,000 operations, 80 preemptions, 3,144 steps" => 1000
+  "# 2 operations, 1 preemption, 8 steps" => 2
+  ""                                      => none
+  "# Recorded: 1,000 operations, 55 preemptions" => none
+  "# 12 operations, 2 preemptions"        => none
+  "# 12 operations, 2 threads, 47 steps"  => none
+  "# 12 operations, 2 preemptions, 47 steps at first" => none
+  "# by hand\n# 12 operations, 2 preemptions, 47 steps" => none
+}
