@@ -40,3 +40,21 @@ expect_undecided recorded "$gives_up"
 
 sed '$d' recorded > cut
 expect_undecided cut 'warn: cut stops early, after 659 steps, with 1 operation unfinished' "$gives_up"
+
+# `stress` doesn't pass over a run that it can't decide.
+sed 's/"cas" }/"cas", "order": "counter_first" }/' model.json > both.json
+stress_both() {
+  "$PROGRAM" stress both.json --producers 128 --consumers 1 --mixed 100 --operations 2 \
+    --seed 14807 --runs "$1" > report 2> log
+}
+
+code=0
+stress_both 1 || code=$?
+echo "qshrink: no failure found, but 1 run couldn't be decided" | diff - log
+test "$code" = 4
+test ! -s report
+
+# The next run fails, and is printed as usual.
+stress_both 2
+test ! -s log
+grep -qx '# 458 operations, 452 preemptions, 2,140 steps' report
