@@ -5,6 +5,7 @@ import io
 import logging
 import system
 import ./board
+import ./checker
 import ./explore { Limits, explore, is_candidate }
 import ./history { is_unexplained }
 import ./interleavings { Room }
@@ -54,6 +55,11 @@ data StressOptions {
 }
 
 StressOptions is cli.Cli
+
+fn StressOptions.workload(self) -> stress.Workload {
+  StressOptions { producers, consumers, mixed, operations, .. } = self
+  stress.Workload { producers, consumers, mixed, operations }
+}
 
 // Each case holds the message for the user.
 type Failure = nothing_fails(Text) | bad_input(Text) | lost_output(Text) | undecided(Text)
@@ -182,9 +188,16 @@ fn run_explore(
 }
 
 fn run_stress(model: Model, options: StressOptions) -> Text {
-  StressOptions { producers, consumers, mixed, operations, runs, seed } = options
-  workload = stress.Workload { producers, consumers, mixed, operations }
-  run = stress.find_failure(model, workload, seed, runs)
+  // It only says "no failure" if every run was found to be linearizable.
+  claim if fails Failure.nothing_fails(_) {
+    every index in 0..options.runs {
+      run = stress.random_run(model, options.workload(), options.seed, index)
+      checker.check(model.capacity, run.history, :full) is :linearizable
+    }
+  }
+
+  runs = options.runs
+  run = stress.find_failure(model, options.workload(), options.seed, runs)
     else fail Failure.nothing_fails("no failure in {runs.with_noun("run", "runs")}")
   heading = schedule.heading(run.operations.size, run.cost().preemptions, run.steps.size)
   "{heading}\n{run.schedule().to_text()}"

@@ -17,8 +17,7 @@ pub fn find_failure(model: Model, workload: Workload, seed: Int, run_count: Int)
   }
 
   for index in 0..run_count {
-    var rng = random.stream(seed, index)
-    run = random_run(edit rng, model, workload)
+    run = random_run(model, workload, seed, index)
     if checker.check(model.capacity, run.history, :full) is :violated { return run }
   }
 
@@ -31,7 +30,9 @@ table Role | prefix: Str | enqueue_share: F64 {
   mixed    | "M"         | 0.5
 }
 
-fn random_run(edit rng: random.Rng, model: Model, workload: Workload) -> Run {
+// The seed's run with this index.
+pub fn random_run(model: Model, workload: Workload, seed: Int, index: Int) -> Run {
+  var rng = random.stream(seed, index)
   var threads = List<Text>(), operations = List<Operation>(), value = 0
   counts = [workload.producers, workload.consumers, workload.mixed]
   for role in Role.all {
