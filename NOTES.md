@@ -29,6 +29,7 @@
 12. With `--bytes`, every value in a report is from 0 to 255. Each is the recorded value's low byte,
     unless the schedule wouldn't fail with low bytes. Rules 1 and 10 hold of the bytes as printed.
 13. `explore` never answers for a file with fewer operations than its `stress` line gives.
+14. `stress` only says "no failure in N runs" when every run was found to be linearizable.
 
 ## Other rules
 - An operation starts at its first step and ends at its last, so waiting for a lock isn't part of it.

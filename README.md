@@ -38,12 +38,17 @@ The report is itself a schedule, so it can be passed to `shrink` again. Each imp
 on standard error. Without `--workers` there's one worker for each core, and since they race, the
 result can differ from run to run. `stress --help` lists the options for threads and seeds.
 
+`stress` prints the first run that it finds to fail. If there's none, but it couldn't decide some,
+it gives their count:
+
+    qshrink: no failure found, but 1 run couldn't be decided
+
 | Exit code | Meaning |
 |-|-|
 | 1 | The schedule gives every step and doesn't fail, or `stress` or `explore` found none that fails |
 | 2 | A bad option or model, or a schedule that can't be read or has no operations. For `shrink`, also one that doesn't fit the model, or stops early and doesn't fail. For `explore`, also one with fewer operations than its first line gives. With `--bytes`, also a failure for which no bytes were found |
 | 3 | The output couldn't be written |
-| 4 | The recorded history has too many possible orders to check, or for `explore`, so has a candidate that could change the answer |
+| 4 | The recorded history has too many possible orders to check. For `explore`, so has a candidate that could change the answer. For `stress`, so has a run, and no other run fails |
 
 ## The model
 The queue is a ring buffer. An operation loads its own counter (the tail for an enqueue, the head for
@@ -197,6 +202,8 @@ that a search gets far.
   in its history are in their old order too.
 - **Undecided candidates.** `shrink` only counts a run as failing if the workers' checker rejects it.
   A candidate that the checker gives up on is counted, and goes no further.
+- **Undecided runs.** `stress` only says "no failure in N runs" if `shrink`'s checker found each of
+  them to be linearizable.
 - **The exhaustive search,** which judges every report, finds a fault exactly when no sequential order
   explains a history. No order explains the blamed answer along with those given before it. Some order
   does explain those earlier answers. In it, a plain queue holds the items, and gives the answer, that
@@ -272,8 +279,6 @@ not keep every core busy: a failure of 102 operations in two threads took 8 s.
 Checking a history is exponential at worst. `shrink`'s checker gives up on a very hard one, and the
 report counts any such candidates. It uses about 1 GB before it gives up on a recording. Giving each
 enqueue its own value makes that far less likely.
-
-`stress` passes over a run that it can't decide, and doesn't say so. Its "no failure" could hide one.
 
 `explore` only notices a cut that leaves a line it can't read, no operations, or fewer than the
 `stress` line gives. So it misses any other cut in a file without that line, such as a report or a

@@ -196,9 +196,16 @@ fn run_stress(model: Model, options: StressOptions) -> Text {
     }
   }
 
-  runs = options.runs
-  run = stress.find_failure(model, options.workload(), options.seed, runs)
-    else fail Failure.nothing_fails("no failure in {runs.with_noun("run", "runs")}")
+  outcome = stress.find_failure(model, options.workload(), options.seed, options.runs)
+  run = outcome.failure else {
+    if outcome.undecided_count > 0 {
+      undecided = outcome.undecided_count.with_noun("run", "runs")
+      fail Failure.undecided("no failure found, but {undecided} couldn't be decided")
+    }
+
+    fail Failure.nothing_fails("no failure in {options.runs.with_noun("run", "runs")}")
+  }
+
   heading = schedule.heading(run.operations.size, run.cost().preemptions, run.steps.size)
   "{heading}\n{run.schedule().to_text()}"
 }

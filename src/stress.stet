@@ -10,18 +10,33 @@ import ./simulator { Operation, Simulator }
 // thread makes `operations` calls.
 pub data Workload { producers: Size, consumers: Size, mixed: Size, operations: Size }
 
-// Returns the first of `run_count` random runs whose history isn't linearizable.
-pub fn find_failure(model: Model, workload: Workload, seed: Int, run_count: Int) -> Run? {
-  claim if result is some(run) {
+// The first run whose history isn't linearizable, if any, and how many of the runs before it the
+// checker gave up on.
+pub data Outcome { failure: Run?, undecided_count: Size }
+
+pub fn find_failure(model: Model, workload: Workload, seed: Int, run_count: Int) -> Outcome {
+  claim if result.failure is some(run) {
     checker.check(model.capacity, run.history, :full) is :violated
   }
 
+  var undecided_count = 0
   for index in 0..run_count {
+    invariant if undecided_count == 0 {
+      every earlier in 0..index {
+        checker.check(model.capacity, random_run(model, workload, seed, earlier).history, :full)
+          is :linearizable
+      }
+    }
+
     run = random_run(model, workload, seed, index)
-    if checker.check(model.capacity, run.history, :full) is :violated { return run }
+    match checker.check(model.capacity, run.history, :full) {
+      :violated => return Outcome { failure: run, undecided_count }
+      :undecided => undecided_count += 1
+      :linearizable => {}
+    }
   }
 
-  none
+  Outcome { failure: none, undecided_count }
 }
 
 table Role | prefix: Str | enqueue_share: F64 {
