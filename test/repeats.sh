@@ -1,0 +1,33 @@
+#!/bin/sh
+# Gives the built program, $PROGRAM, recordings whose values repeat. It starts in an empty folder.
+set -eu
+
+# Shrinks the file `recorded` against model.json, and expects a result of this size.
+expect_shrunk() {
+  timeout 20 "$PROGRAM" shrink model.json recorded --workers 1 > report 2> log \
+    || { tail -n 1 log; exit 1; }
+  grep -qx "# Smallest: $1" report || { head -n 3 report; exit 1; }
+
+  # The report still fails.
+  "$PROGRAM" shrink model.json report > again 2> log
+}
+
+# Two producers enqueue their own numbers in lockstep, and C then gets 2 fifteen times.
+echo '{"capacity": 64, "enqueue": {"sync": "plain"}, "dequeue": {"sync": "lock"}}' > model.json
+{
+  for _ in $(seq 30); do printf '%s\n' 'thread P1: enqueue 1' 'thread P2: enqueue 2'; done
+  for _ in $(seq 15); do echo 'thread C: dequeue'; done
+  for _ in $(seq 120); do printf '%s\n' 'run P1 1' 'run P2 1'; done
+  echo 'run C 90'
+} > recorded
+expect_shrunk '4 operations, 1 preemption'
+test "$(grep '^thread' report | tr '\n' ' ')" \
+  = 'thread P1: enqueue 1 thread P2: enqueue 2 thread C: dequeue, dequeue '
+"$PROGRAM" explore model.json recorded 2> log | grep -qx '# Smallest: 4 operations, 1 preemption'
+
+# 8,000 enqueues of low bytes succeed, with only 250 dequeues.
+echo '{"capacity": 256, "enqueue": {"sync": "plain"}, "dequeue": {"sync": "cas"}}' > model.json
+"$PROGRAM" stress model.json --producers 32 --consumers 1 \
+  | awk '/^thread P/ { for (at = 4; at <= NF; at += 2) $at = $at % 256 (at < NF ? "," : "") } 1' \
+  > recorded
+expect_shrunk '4 operations, 1 preemption'
