@@ -3,7 +3,9 @@ import ./exhaustive
 import ./histories { correct_history, dequeue, doubtful_history, enqueue }
 import ./model { End, Model }
 import ./moves
+import ./replay { Run }
 import ./samples { random_run }
+import ./simulator { Operation, Simulator }
 import ./stress
 
 fn expect_agreement(capacity: Int, history: [Entry]) {
@@ -99,4 +101,49 @@ test "large candidates that fill a long queue with overlapping enqueues are deci
   for move in moves.list_moves(run)[..24] {
     expect check(64, moves.apply(run, move).run(model, run.threads).history, :quick) != :undecided
   }
+}
+
+// The threads take a few steps each in turn. The consumer may wait until the producers are done.
+fn round_robin_run(edit rng: random.Rng, model: Model, values: [List<Int>]) -> Run {
+  consumer = values.size
+  var operations = List<Operation>()
+  for thread, own in values {
+    operations.append(own.map(value => Operation { thread, call: :enqueue(value) }))
+  }
+
+  enqueue_count = operations.size
+  operations.grow_by(rng.between(1, enqueue_count), Operation { thread: consumer, call: :dequeue })
+
+  var simulator = Simulator(model, consumer + 1, operations)
+  consumer_waits_for = if rng.chance(0.5) { enqueue_count } else { 0 }
+  burst = rng.between(1, 7)
+  while simulator.history.size < operations.size {
+    for thread in 0..=consumer {
+      if thread == consumer and simulator.history.size < consumer_waits_for { continue }
+      for _ in 0..burst {
+        if simulator.can_run(thread) { simulator.step(thread) }
+      }
+    }
+  }
+
+  Run(List.filled_by(consumer + 1, thread => "T{thread}"), simulator)
+}
+
+test "in any design, a recording with one consumer is decided, however its values repeat" (
+  seed: u64,
+  tail_end: End,
+  head_end: End,
+) {
+  set_time_limit(120s)
+
+  var rng = random.new(seed)
+  model = Model { capacity: [16, 64, 256][rng.below(3)], enqueue: tail_end, dequeue: head_end }
+  producers = each(2, 3, 16)
+  are_bits = each(true, false)
+  values = List.filled_by(producers, thread => {
+    List.filled_by(120 / producers, _ => if are_bits { rng.below(2) } else { thread })
+  })
+
+  expect check(model.capacity, round_robin_run(edit rng, model, values).history, :quick)
+    != :undecided
 }
