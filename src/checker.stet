@@ -12,16 +12,16 @@ pub table Effort | words: Int {
 }
 
 const words_per_event = 256
-const words_per_position = 16  // Besides the contents of its lists.
+const words_per_position = 20  // Besides the contents of its lists.
 
 pub fn check(capacity: Int, history: [Entry], effort: Effort) -> Verdict {
   // A long queue can be in very many orders, and the last search has to try them all before it can
   // say no. So cheaper tests, which every linearizable history passes, come first.
   events = to_events(history) else return :violated
-  soonest = soonest_leaves(events)
-  if has_overtaking(events, soonest) { return :violated }
-  if Search(capacity, events, soonest, :any_item).run(effort) is :violated { return :violated }
-  Search(capacity, events, soonest, :oldest_item).run(effort)
+  if has_overtaking(events) { return :violated }
+  removals = events.filter(event => event.effect is :removes(_))
+  if Search(capacity, events, removals, :any_item).run(effort) is :violated { return :violated }
+  Search(capacity, events, removals, :oldest_item).run(effort)
 }
 
 // Stands for a value in the queue. The values that are never dequeued share one, `stays`, since
@@ -108,25 +108,54 @@ fn soonest_leaves(events: [Event]) -> List<Int> {
 }
 
 // Whether an item left before it was added, or before one that was surely ahead of it.
-fn has_overtaking(events: [Event], soonest_leaves: [Int]) -> Bool {
+fn has_overtaking(events: [Event]) -> Bool {
+  soonest = soonest_leaves(events)
   events.any(event => {
     first_behind = events.partition_point(other => other.started <= event.ended)
-    event.leaves_by < event.started or soonest_leaves[first_behind] < event.leaves_from
+    event.leaves_by < event.started or soonest[first_behind] < event.leaves_from
   })
+}
+
+// How far an order has got through some events. It has placed the first `seen` of them, apart from
+// those in `open`, which are the ones that may come next. Those are listed by when they ended.
+type Frontier { seen: Size = 0, open: List<Size> = [] }
+
+fn Frontier.new(events: [Event]) -> Frontier {
+  var frontier = Frontier {}
+  frontier.open_more(events)
+  frontier
+}
+
+// Opens each event that started before any of the unplaced ones ended.
+fn Frontier.open_more(edit self, events: [Event]) {
+  while events.get(@seen) is some(event) {
+    if @open.first() is some(due) and events[due].ended < event.started { return }
+    at = @open.partition_point(open => events[open].ended <= event.ended)
+    @open.insert(at, @seen)
+    @seen += 1
+  }
+}
+
+fn Frontier.place(edit self, events: [Event], event: Size) {
+  @open.retain(open => open != event)
+  @open_more(events)
 }
 
 // Which item a dequeue may take.
 type Removal = oldest_item | any_item
 
-// An order that's being built. It has placed the first `seen` events, apart from those in `open`,
-// which are the ones that may come next.
+// An order that's being built.
+//
+// Items leave in the order in which they're added. So each is promised to one of the `removals` as
+// it's added, and can only be added if one that may come next takes it. Otherwise an item that's
+// added out of turn would go unnoticed until it reached the front.
 type Search {
   capacity: Int,
   events: [Event],
-  soonest_leaves: [Int],
+  removals: [Event],
   removal: Removal,
-  seen: Size = 0,
-  open: List<Size> = [],  // Listed by when they ended.
+  next: Frontier,      // Of `events`.
+  promised: Frontier,  // Of `removals`.
   placed: List<Size> = [],
   added: List<Item> = [],
   removed_count: Size = 0,
@@ -134,26 +163,32 @@ type Search {
 }
 
 // A point at which the search had a choice, with the choices that it has yet to try.
-type Fork { seen: Size, open: List<Size>, placed_count: Size, choices: List<Size> }
+type Fork { next: Frontier, promised: Frontier, placed_count: Size, choices: List<Size> }
 
 // All that decides how an order can go on.
-type Position { seen: Size, open: List<Size>, items: List<Item> }
+type Position { next: Frontier, promised: Frontier, items: List<Item> }
 
-fn Search.new(capacity: Int, events: [Event], soonest_leaves: [Int], removal: Removal) -> Search {
-  held_counts = List.filled(events.size + 1, 0)
-  Search { capacity, events, soonest_leaves, removal, held_counts }
+fn Search.new(capacity: Int, events: [Event], removals: [Event], removal: Removal) -> Search {
+  Search {
+    capacity,
+    events,
+    removals,
+    removal,
+    next: Frontier(events),
+    promised: Frontier(removals),
+    held_counts: List.filled(events.size + 1, 0),
+  }
 }
 
 fn Search.run(take self, effort: Effort) -> Verdict {
   var forks = List<Fork>(), dead_ends = Set<Position>(), choices = List<Size>()
   var words_left = effort.words + words_per_event * @events.size
   loop {
-    @open_more()
-    if @open.is_empty() { return :linearizable }
+    if @next.open.is_empty() { return :linearizable }
 
     @list_choices(edit choices)
     if choices.size > 1 and (dead_ends.is_empty() or not dead_ends.has(@position())) {
-      forks.push(Fork { seen: @seen, open: @open, placed_count: @placed.size, choices })
+      forks.push(Fork { next: @next, promised: @promised, placed_count: @placed.size, choices })
     } else if choices.size == 1 {
       @place(choices[0])
       continue
@@ -169,7 +204,7 @@ fn Search.run(take self, effort: Effort) -> Verdict {
       }
 
       position = @position()
-      words_left -= words_per_position + position.open.size + position.items.size
+      words_left -= position.words()
       if words_left < 0 { return :undecided }
       dead_ends.add(position)
       _ = forks.pop()
@@ -177,34 +212,35 @@ fn Search.run(take self, effort: Effort) -> Verdict {
   }
 }
 
-// If any item may be taken, their order doesn't matter, and the placed events say which they are.
+// If any item may be taken, their order doesn't matter, and the frontiers say which they are.
 fn Search.position(self) -> Position {
   items = if @removal is :oldest_item { @added[@removed_count..] } else { [] }
-  Position { seen: @seen, open: @open, items }
+  Position { next: @next, promised: @promised, items }
 }
 
-// Opens each event that started before any of the unplaced ones ended.
-fn Search.open_more(edit self) {
-  while @events.get(@seen) is some(event) {
-    if @open.first() is some(due) and @events[due].ended < event.started { return }
-    at = @open.partition_point(open => @events[open].ended <= event.ended)
-    @open.insert(at, @seen)
-    @seen += 1
-  }
+fn Position.words(self) -> Int {
+  words_per_position + @next.open.size + @promised.open.size + @items.size
+}
+
+// Once every removal has been promised an item, the rest stay, whatever their values.
+fn Search.effect(self, event: Size) -> Effect {
+  effect = @events[event].effect
+  if effect is :adds(_) and @promised.open.is_empty() { :adds(stays) } else { effect }
+}
+
+// Of the removals that may be promised this item next, the one that ended first.
+fn Search.taker(self, item: Item) -> Size? {
+  @promised.open.first_where(open => @removals[open].effect == :removes(item))
 }
 
 // Lists the open events that are worth placing next, with the most promising last.
 fn Search.list_choices(self, edit choices: List<Size>) {
   choices.clear()
   size = @added.size - @removed_count
-  var soonest_leave = @soonest_leaves[@seen]
-  for open in @open { soonest_leave = min(soonest_leave, @events[open].leaves_by) }
-
-  for open in @open {
-    event = @events[open]
-    fits = match event.effect {
-      // An item can't go ahead of one that has to leave before it can.
-      :adds(_) => size < @capacity and event.leaves_from <= soonest_leave
+  for open in @next.open {
+    effect = @effect(open)
+    fits = match effect {
+      :adds(item) => size < @capacity and (@promised.open.is_empty() or @taker(item) is not none)
       :removes(item) =>
         @held_counts[item] > 0 and (@removal is :any_item or @added[@removed_count] == item)
       :sees_full => size == @capacity
@@ -214,34 +250,33 @@ fn Search.list_choices(self, edit choices: List<Size>) {
     if not fits { continue }
 
     // An event that changes nothing is best placed as soon as it fits.
-    if event.effect is :sees_full | :sees_empty {
+    if effect is :sees_full | :sees_empty {
       choices.clear()
       return choices.push(open)
     }
 
     // Of two with the same effect, the one that ended first is best placed first.
-    if choices.all(choice => @events[choice].effect != event.effect) { choices.push(open) }
+    if choices.all(choice => @effect(choice) != effect) { choices.push(open) }
   }
 
   // Items that are added in the wrong order may not cause trouble until they leave, and by then
   // there are too many forks to go back through. So add them as late as possible, when their rivals
   // are open too, and in the order in which they seem to leave.
-  must_add = @events[@open[0]].effect is :adds(_) | :sees_full
+  must_add = @events[@next.open[0]].effect is :adds(_) | :sees_full
   choices.sort_by(choice => {
-    event = @events[choice]
-    ((event.effect is :adds(_)) != must_add, event.leaves_by)
+    :adds(item) = @effect(choice) else return (must_add, never_step)
+    (not must_add, @taker(item).map(taker => @removals[taker].ended) else never_step)
   })
 
   choices.reverse()
 }
 
 fn Search.place(edit self, event: Size) {
-  @open.retain(open => open != event)
-  @placed.push(event)
-  match @events[event].effect {
+  match @effect(event) {
     :adds(item) => {
       @added.push(item)
       @held_counts[item] += 1
+      if @taker(item) is some(taker) { @promised.place(@removals, taker) }
     }
     :removes(item) => {
       @removed_count += 1
@@ -249,13 +284,16 @@ fn Search.place(edit self, event: Size) {
     }
     :sees_full | :sees_empty => {}
   }
+
+  @next.place(@events, event)
+  @placed.push(event)
 }
 
 fn Search.go_back_to(edit self, fork: Fork) {
   for event in @placed[fork.placed_count..] {
     match @events[event].effect {
-      :adds(item) => {
-        _ = @added.pop()
+      :adds(_) => {
+        item = @added.pop() else panic("the event added an item")
         @held_counts[item] -= 1
       }
       :removes(item) => {
@@ -267,6 +305,6 @@ fn Search.go_back_to(edit self, fork: Fork) {
   }
 
   @placed.truncate(fork.placed_count)
-  @seen = fork.seen
-  @open = fork.open
+  @next = fork.next
+  @promised = fork.promised
 }

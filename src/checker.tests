@@ -42,6 +42,36 @@ test "it agrees with the exhaustive search on simulated runs" (
   }
 }
 
+// Gives each value one of a few others in its place, at random.
+fn with_few_values(edit rng: random.Rng, history: [Entry]) -> List<Entry> {
+  count = rng.between(1, 4)
+  few = List.filled_by(history.size, _ => rng.below(count))
+  var entries = copy history
+  for edit entry in entries {
+    if entry.call is :enqueue(value) { entry.call = :enqueue(few[value % few.size]) }
+    if entry.answer is :value(value) { entry.answer = :value(few[value % few.size]) }
+  }
+
+  entries
+}
+
+test "it agrees with the exhaustive search when there are few values" (
+  seed: u64,
+  tail_end: End,
+  head_end: End,
+) {
+  var rng = random.new(seed)
+  for capacity in 1..=6 {
+    model = Model { capacity, enqueue: tail_end, dequeue: head_end }
+    for history in [
+      doubtful_history(edit rng, capacity, 20),
+      random_run(edit rng, model, 16).history,
+    ] {
+      expect_agreement(capacity, with_few_values(edit rng, history))
+    }
+  }
+}
+
 test "a long correct history is accepted" {
   var rng = random.new(each(0..4))
   capacity = each(1, 8, 64)
@@ -75,13 +105,25 @@ test "a late fault is found without trying each order of a long queue" {
   expect check(120, long_queue_then(ending), :quick) == :violated
 }
 
-test "it gives up on a fault that only shows after trying each order of a long queue" {
-  // With each value enqueued twice, the cheap tests can't see that 501 overtakes 500.
+test "so is an item that overtakes another, when each value is enqueued twice" {
   var ending = List<Entry>()
   for at, value in [500, 500, 501, 501] {
     ending.push(enqueue(value, :ok, 400 + at, 400 + at))
     ending.push(dequeue(:value(value), 500 - at, 500 - at))
   }
+
+  expect check(120, ending, :quick) == :violated
+  expect check(120, long_queue_then(ending), :quick) == :violated
+}
+
+test "it gives up on a fault that only shows after trying each order of a long queue" {
+  // The dequeues overlap, so they may seem to be in order. But 620 only fits once 500 has left.
+  var ending = List.filled_by(120, at => enqueue(500 + at, :ok, 400 + at, 400 + at))
+  ending.extend([
+    dequeue(:value(501), 600, 604),
+    enqueue(620, :ok, 601, 601),
+    dequeue(:value(500), 602, 603),
+  ])
 
   expect check(120, ending, :quick) == :violated
   expect check(120, long_queue_then(ending), :quick) == :undecided

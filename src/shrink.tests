@@ -212,23 +212,24 @@ test "that holds with locks, compare-and-swap and counters that wrap too" {
 const early_claim = Model {
   capacity: 64,
   enqueue: End { sync: :cas, order: :counter_first },
-  dequeue: End { sync: :cas },
+  dequeue: End { sync: :cas, order: :counter_first },
 }
 
-// X and Y show a fault that's easy to see. Without them, the only fault is that a stale 0 overtakes
-// 501 in the next lap, and the checker has to try each order of 18 pairs of values to see that.
+// X and Y show a fault that's easy to see. Without them, the only fault is that C and D get the
+// next lap's values, and so seem to take 501 and then 500. The queue is full by then, and the
+// checker has to try each order of 31 pairs of values to see that.
 fn easy_fault_then_hard_one() -> Counterexample {
   var text = "thread X: enqueue 900\nthread Y: dequeue\nrun X 3\nrun Y 4\nrun X 1\n"
-  for value in 0..36 by 2 {
+  text.add("thread A: enqueue 500, enqueue 501\nrun A 8\n")
+  for value in 0..62 by 2 {
     text.add(
       "thread A: enqueue {value}\nthread B: enqueue {value + 1}\nrun A 3\nrun B 4\nrun A 1\n"
     )
   }
 
-  text.add("thread C: dequeue\nthread D: dequeue\nrun C 1\nrun D 4\nrun C 7\n".repeat(18))
-  for value in 36..64 { text.add("thread A: enqueue {value}, dequeue\nrun A 8\n") }
-  text.add("thread A: enqueue 500\nthread B: enqueue 501, enqueue 0\nthread C: dequeue, dequeue\n")
-  text.add("run A 3\nrun B 8\nrun C 8\nrun A 1\n")
+  text.add("thread A: enqueue 501, enqueue 500\nthread C: dequeue\nthread D: dequeue\n")
+  text.add("run C 3\nrun A 4\nrun D 3\nrun A 4\nrun C 1\nrun D 1\n")
+  text.add("thread C: dequeue\nthread D: dequeue\nrun C 3\nrun D 4\nrun C 1\n".repeat(31))
   :violated(start) =
     board.judge(early_claim, replay_text(early_claim, text), :quick) else panic("Y gets garbage")
   start

@@ -31,3 +31,26 @@ echo '{"capacity": 256, "enqueue": {"sync": "plain"}, "dequeue": {"sync": "cas"}
   | awk '/^thread P/ { for (at = 4; at <= NF; at += 2) $at = $at % 256 (at < NF ? "," : "") } 1' \
   > recorded
 expect_shrunk '4 operations, 1 preemption'
+
+cat > model.json <<'END'
+{
+  "capacity": 64,
+  "enqueue": { "sync": "cas", "order": "counter_first" },
+  "dequeue": { "sync": "cas" }
+}
+END
+
+# The queue holds 32 pairs of values, each of which may be in either order. In the next lap a stale
+# 0, which is enqueued twice, overtakes 501.
+{
+  for value in $(seq 0 2 62); do
+    printf '%s\n' "thread A: enqueue $value" "thread B: enqueue $((value + 1))"
+    printf '%s\n' 'run A 3' 'run B 4' 'run A 1'
+  done
+  for _ in $(seq 32); do
+    printf '%s\n' 'thread C: dequeue' 'thread D: dequeue' 'run C 1' 'run D 4' 'run C 7'
+  done
+  printf '%s\n' 'thread A: enqueue 500' 'thread B: enqueue 501, enqueue 0'
+  printf '%s\n' 'thread C: dequeue, dequeue' 'run A 3' 'run B 8' 'run C 8' 'run A 1'
+} > recorded
+expect_shrunk '2 operations, 1 preemption'

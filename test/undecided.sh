@@ -7,22 +7,23 @@ cat > model.json <<'END'
 {
   "capacity": 64,
   "enqueue": { "sync": "cas", "order": "counter_first" },
-  "dequeue": { "sync": "cas" }
+  "dequeue": { "sync": "cas", "order": "counter_first" }
 }
 END
 
-# The queue holds 32 pairs of values, each of which may be in either order. In the next lap a stale
-# 0 overtakes 501, which the cheap tests can't see, since 0 is enqueued twice.
+# The queue holds 500, 501 and 31 pairs of values, each of which may be in either order. C and D get
+# the next lap's 501 and 500. They overlap, so only the last search sees that this is a fault.
 {
-  for value in $(seq 0 2 62); do
+  printf '%s\n' 'thread A: enqueue 500, enqueue 501' 'run A 8'
+  for value in $(seq 0 2 60); do
     printf '%s\n' "thread A: enqueue $value" "thread B: enqueue $((value + 1))"
     printf '%s\n' 'run A 3' 'run B 4' 'run A 1'
   done
-  for _ in $(seq 32); do
-    printf '%s\n' 'thread C: dequeue' 'thread D: dequeue' 'run C 1' 'run D 4' 'run C 7'
+  printf '%s\n' 'thread A: enqueue 501, enqueue 500' 'thread C: dequeue' 'thread D: dequeue'
+  printf '%s\n' 'run C 3' 'run A 4' 'run D 3' 'run A 4' 'run C 1' 'run D 1'
+  for _ in $(seq 31); do
+    printf '%s\n' 'thread C: dequeue' 'thread D: dequeue' 'run C 3' 'run D 4' 'run C 1'
   done
-  printf '%s\n' 'thread A: enqueue 500' 'thread B: enqueue 501, enqueue 0'
-  printf '%s\n' 'thread C: dequeue, dequeue' 'run A 3' 'run B 8' 'run C 8' 'run A 1'
 } > recorded
 
 # Shrinks the file $1, and expects exit code 4 and just the lines that follow on standard error.
@@ -39,22 +40,21 @@ gives_up='qshrink: the history has too many possible orders to check'
 expect_undecided recorded "$gives_up"
 
 sed '$d' recorded > cut
-expect_undecided cut 'warn: cut stops early, after 659 steps, with 1 operation unfinished' "$gives_up"
+expect_undecided cut 'warn: cut stops early, after 519 steps, with 1 operation unfinished' "$gives_up"
 
 # `stress` doesn't pass over a run that it can't decide.
-sed 's/"cas" }/"cas", "order": "counter_first" }/' model.json > both.json
-stress_both() {
-  "$PROGRAM" stress both.json --producers 128 --consumers 1 --mixed 100 --operations 2 \
+stress_runs() {
+  "$PROGRAM" stress model.json --producers 128 --consumers 1 --mixed 100 --operations 2 \
     --seed 14807 --runs "$1" > report 2> log
 }
 
 code=0
-stress_both 1 || code=$?
+stress_runs 1 || code=$?
 echo "qshrink: no failure found, but 1 run couldn't be decided" | diff - log
 test "$code" = 4
 test ! -s report
 
 # The next run fails, and is printed as usual.
-stress_both 2
+stress_runs 2
 test ! -s log
 grep -qx '# 458 operations, 452 preemptions, 2,140 steps' report
