@@ -18,7 +18,7 @@ pub fn check(capacity: Int, history: [Entry], effort: Effort) -> Verdict {
   // A long queue can be in very many orders, and the last search has to try them all before it can
   // say no. So cheaper tests, which every linearizable history passes, come first.
   events = to_events(history) else return :violated
-  if has_overtaking(events) { return :violated }
+  if has_wrong_size(capacity, events) or has_overtaking(events) { return :violated }
   removals = events.filter(event => event.effect is :removes(_))
   if Search(capacity, events, removals, :any_item).run(effort) is :violated { return :violated }
   Search(capacity, events, removals, :oldest_item).run(effort)
@@ -98,6 +98,40 @@ fn to_events(history: [Entry]) -> List<Event>? {
 
   events.sort_by_int(event => event.started)
   events
+}
+
+// Whether an event needs the queue to hold more items than it could by then, or fewer than it must.
+fn has_wrong_size(capacity: Int, events: [Event]) -> Bool {
+  adds = Tally(events.filter(event => event.effect is :adds(_)))
+  removals = Tally(events.filter(event => event.effect is :removes(_)))
+  events.any(event => {
+    least = adds.surely_before(event) - removals.maybe_before(event)
+    most = adds.maybe_before(event) - removals.surely_before(event)
+    match event.effect {
+      :adds(_) => least >= capacity
+      :removes(_) => most <= 0
+      :sees_full => most < capacity
+      :sees_empty => least > 0
+    }
+  })
+}
+
+// When some events started and when they ended, each in order.
+type Tally { starts: List<Int>, ends: List<Int> }
+
+fn Tally.new(events: [Event]) -> Tally {
+  Tally {
+    starts: events.map(event => event.started),
+    ends: events.map(event => event.ended).sorted(),
+  }
+}
+
+fn Tally.surely_before(self, event: Event) -> Int {
+  @ends.partition_point(end => end < event.started)
+}
+
+fn Tally.maybe_before(self, event: Event) -> Int {
+  @starts.partition_point(start => start <= event.ended)
 }
 
 // For each position in `events`, the least `leaves_by` from there on.

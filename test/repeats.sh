@@ -25,11 +25,29 @@ test "$(grep '^thread' report | tr '\n' ' ')" \
   = 'thread P1: enqueue 1 thread P2: enqueue 2 thread C: dequeue, dequeue '
 "$PROGRAM" explore model.json recorded 2> log | grep -qx '# Smallest: 4 operations, 1 preemption'
 
+# Records a failure with the options that follow $1, and writes each value modulo $1.
+record_modulo() {
+  modulus=$1
+  shift
+  "$PROGRAM" stress model.json "$@" | awk -v modulus="$modulus" '
+    /^thread P/ { for (at = 4; at <= NF; at += 2) $at = $at % modulus (at < NF ? "," : "") }
+    { print }' > recorded
+}
+
 # 8,000 enqueues of low bytes succeed, with only 250 dequeues.
 echo '{"capacity": 256, "enqueue": {"sync": "plain"}, "dequeue": {"sync": "cas"}}' > model.json
-"$PROGRAM" stress model.json --producers 32 --consumers 1 \
-  | awk '/^thread P/ { for (at = 4; at <= NF; at += 2) $at = $at % 256 (at < NF ? "," : "") } 1' \
-  > recorded
+record_modulo 256 --producers 32 --consumers 1
+expect_shrunk '4 operations, 1 preemption'
+
+# The same fault, with too many enqueues under way at once to search their orders.
+cat > model.json <<'END'
+{
+  "capacity": 1024,
+  "enqueue": { "sync": "plain" },
+  "dequeue": { "sync": "plain", "order": "counter_first" }
+}
+END
+record_modulo 3 --producers 128 --consumers 1 --operations 20 --seed 788
 expect_shrunk '4 operations, 1 preemption'
 
 cat > model.json <<'END'
