@@ -18,10 +18,17 @@ pub fn check(capacity: Int, history: [Entry], effort: Effort) -> Verdict {
   // A long queue can be in very many orders, and the last search has to try them all before it can
   // say no. So cheaper tests, which every linearizable history passes, come first.
   events = to_events(history) else return :violated
-  if has_wrong_size(capacity, events) or has_overtaking(events) { return :violated }
+  if has_overtaking(events) { return :violated }
   removals = events.filter(event => event.effect is :removes(_))
-  if Search(capacity, events, removals, :any_item).run(effort) is :violated { return :violated }
-  Search(capacity, events, removals, :oldest_item).run(effort)
+
+  // Most histories meet so few dead ends that they need no more of those tests.
+  at_a_glance = Search(capacity, events, removals, :oldest_item).run(events.size)
+  if at_a_glance is not :undecided { return at_a_glance }
+
+  if has_wrong_size(capacity, events) { return :violated }
+  words = effort.words + words_per_event * events.size
+  if Search(capacity, events, removals, :any_item).run(words) is :violated { return :violated }
+  Search(capacity, events, removals, :oldest_item).run(words)
 }
 
 // Stands for a value in the queue. The values that are never dequeued share one, `stays`, since
@@ -214,9 +221,9 @@ fn Search.new(capacity: Int, events: [Event], removals: [Event], removal: Remova
   }
 }
 
-fn Search.run(take self, effort: Effort) -> Verdict {
+fn Search.run(take self, words: Int) -> Verdict {
   var forks = List<Fork>(), dead_ends = Set<Position>(), choices = List<Size>()
-  var words_left = effort.words + words_per_event * @events.size
+  var words_left = words
   loop {
     if @next.open.is_empty() { return :linearizable }
 

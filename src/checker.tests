@@ -12,6 +12,14 @@ fn expect_agreement(capacity: Int, history: [Entry]) {
   violation = exhaustive.find_violation(capacity, [], history)
   expect check(capacity, history, :quick)
     == if violation is none { :linearizable } else { :violated }
+
+  // A short history seldom gets as far as these.
+  if violation is none {
+    events = to_events(history) else panic("the history is linearizable")
+    removals = events.filter(event => event.effect is :removes(_))
+    expect not has_wrong_size(capacity, events)
+    expect Search(capacity, events, removals, :any_item).run(Effort.quick.words) is :linearizable
+  }
 }
 
 test "it agrees with the exhaustive search on made-up histories" (seed: u64) {
