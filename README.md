@@ -277,8 +277,9 @@ of operations is searched on one core, and so are the report's steps, so a file 
 not keep every core busy: a failure of 102 operations in two threads took 8 s.
 
 Checking a history is exponential at worst. `shrink`'s checker gives up on a very hard one, and the
-report counts any such candidates. It uses about 1 GB before it gives up on a recording. Giving each
-enqueue its own value makes that far less likely.
+report counts any such candidates. It uses about 1 GB before it gives up on a recording, and then
+suggests `explore`, which doesn't need that history. That's rare. When it was seen in generated
+recordings, they had over 200 threads, or else values that repeat and eight or more consumers.
 
 `explore` only notices a cut that leaves a line it can't read, no operations, or fewer than the
 `stress` line gives. So it misses any other cut in a file without that line, such as a report or a

@@ -143,7 +143,8 @@ fn run_shrink(model: Model, take recorded: Run, early_stop: Text?, options: Shri
     :violated(counterexample) => counterexample
     :linearizable =>
       fail Failure.nothing_fails("the history is linearizable, so there's nothing to shrink")
-    :undecided => fail Failure.undecided("the history has too many possible orders to check")
+    :undecided =>
+      fail Failure.undecided("the history has too many possible orders to check, so try `explore`")
   }
 
   recorded_cost = start.cost

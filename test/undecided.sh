@@ -36,8 +36,9 @@ expect_undecided() {
   printf '%s\n' "$@" | diff - log
 }
 
-gives_up='qshrink: the history has too many possible orders to check'
+gives_up='qshrink: the history has too many possible orders to check, so try `explore`'
 expect_undecided recorded "$gives_up"
+"$PROGRAM" explore model.json recorded 2> log | grep -qx '# Smallest: 2 operations, 1 preemption'
 
 sed '$d' recorded > cut
 expect_undecided cut 'warn: cut stops early, after 519 steps, with 1 operation unfinished' "$gives_up"
