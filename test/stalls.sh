@@ -15,3 +15,20 @@ echo '{"capacity": 16, "enqueue": {"sync": "cas"}, "dequeue": {"sync": "cas"}}' 
 seq 5 | sed 's/.*/thread P&: enqueue &/' > calls
 expect_in_time 1
 grep -qx 'qshrink: nothing fails with up to 5 operations and any number of preemptions' log
+
+# Any five threads with one call each, in any design. Whatever fails here needs few preemptions.
+ends=$(for sync in plain cas lock; do
+  for order in slot_first counter_first; do echo "{\"sync\":\"$sync\",\"order\":\"$order\"}"; done
+done)
+for dequeues in 0 1 2 3 4; do
+  seq 5 | sed "1,$((5 - dequeues))s/.*/thread P&: enqueue &/; s/^[1-5]/thread C&: dequeue/" > calls
+  for enqueue in $ends; do
+    for dequeue in $ends; do
+      echo "{\"capacity\": 16, \"enqueue\": $enqueue, \"dequeue\": $dequeue}" > model.json
+      expected=1
+      if "$PROGRAM" explore model.json calls --preemptions 2 > report 2> log; then expected=0; fi
+      expect_in_time "$expected"
+      test "$dequeues" != 0 || break
+    done
+  done
+done
