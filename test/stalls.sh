@@ -32,3 +32,19 @@ for dequeues in 0 1 2 3 4; do
     done
   done
 done
+
+# The queue has to fill before the dequeue can go wrong, so the report has over 1,500 steps.
+cat > model.json <<'END'
+{
+  "capacity": 256,
+  "enqueue": { "sync": "lock" },
+  "dequeue": { "sync": "lock", "order": "counter_first" }
+}
+END
+{
+  seq 257 | sed 's/^/thread P: enqueue /'
+  echo 'thread C: dequeue'
+} > calls
+expect_in_time 0
+grep -qx '# Smallest: 258 operations, 2 preemptions' report
+test "$(grep '^run' report | tr '\n' ' ')" = 'run P 1538 run C 4 run P 4 run C 2 '
