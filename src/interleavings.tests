@@ -1,9 +1,9 @@
 import random
 import ./exhaustive
-import ./model { End }
+import ./model { End, Sync }
 import ./plain
 import ./samples
-import ./simulator { Operation }
+import ./simulator { Operation, Simulator }
 
 fn program_of(model: Model, operations: [Operation], room: Room = Room {}) -> Program {
   var calls = List.filled(3, List<Call>())
@@ -84,4 +84,28 @@ test "a run with too many orders is handed back as undecided, and isn't passed o
   expect Program(samples.two_locks, calls).fewest_preemptions(9) is none
   expect program.fewest_preemptions(9) == 1
   expect not program.first_failure(1).is_decided
+}
+
+// This has time for a few searches, and not for one at each of the failure's steps.
+test "the steps of a long failure are found about as fast as the failure is" (
+  enqueue_sync: Sync,
+  dequeue_sync: Sync,
+  producer_is_first: Bool,
+) {
+  model = Model {
+    capacity: 256,
+    enqueue: End { sync: enqueue_sync },
+    dequeue: End { sync: dequeue_sync, order: :counter_first },
+  }
+
+  producer = if producer_is_first { 0 } else { 2 }
+  operations = List.filled_by(257, value => Operation { thread: producer, call: :enqueue(value) })
+    + [Operation { thread: 1, call: :dequeue }]
+  program = program_of(model, operations)
+  expect program.fewest_preemptions(9) == 2
+
+  var simulator = Simulator(model, 3, operations)
+  for turn in program.first_failure(2).turns { simulator.step(turn) }
+  expect simulator.history.size == operations.size
+  expect exhaustive.find_violation(model.capacity, [], simulator.history) is not none
 }
