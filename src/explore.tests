@@ -85,14 +85,14 @@ test "a candidate that can't be decided doesn't matter if it's beyond the limits
 }
 
 test "nor does it matter if one that fails comes before it" {
-  model = Model { ..two_locks, enqueue: End { sync: :cas, order: :counter_first } }
+  model = Model { ..two_locks, dequeue: End { sync: :plain } }
   limits = Limits { operations: 3, preemptions: none }
-  room = Room { order_words: 67 }  // That's enough for any two calls but two enqueues.
+  room = Room { order_words: 70 }  // Two calls may overlap, unless there's a third thread.
   worker_count = each(1, 3)
 
-  later = schedule.parse("thread A: enqueue 1\nthread B: dequeue\nthread C: enqueue 2")
+  later = schedule.parse("thread A: enqueue 1, dequeue\nthread B: dequeue\nthread C: enqueue 2")
   expect explore(model, later, limits, worker_count, room) is :smallest(_)
-  sooner = schedule.parse("thread A: enqueue 1\nthread C: enqueue 2\nthread B: dequeue")
+  sooner = schedule.parse("thread C: enqueue 2\nthread B: dequeue\nthread A: enqueue 1, dequeue")
   expect explore(model, sooner, limits, worker_count, room) is :undecided
 }
 

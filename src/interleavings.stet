@@ -17,7 +17,13 @@ pub data Room { state_bytes: Int = 300 << 20, order_words: Int = orders.max_word
 // `calls` and `twins` are by thread. A thread's twin is the latest before it that makes the same
 // calls, apart from values that are only enqueued once. If two twins trade places, the run fails
 // just as it did. So only the runs in which they begin in order are tried, which also win any tie.
-pub type Program { model: Model, calls: List<List<Call>>, twins: List<Size?>, room: Room }
+pub type Program {
+  model: Model,
+  calls: List<List<Call>>,
+  twins: List<Size?>,
+  dequeue_count: Size,
+  room: Room,
+}
 
 pub fn Program.new(model: Model, take calls: List<List<Call>>, room: Room = Room {}) -> Program {
   var uses = Map<Call, Int>()
@@ -32,7 +38,7 @@ pub fn Program.new(model: Model, take calls: List<List<Call>>, room: Room = Room
     twins.push(latest.put(likeness, thread))
   }
 
-  Program { model, calls, twins, room }
+  Program { model, calls, twins, dequeue_count: uses.get(:dequeue) else 0, room }
 }
 
 // How far a thread has got.
@@ -51,7 +57,7 @@ type Costs = List<Int>
 
 fn Program.start(self) -> State {
   places = List.filled(@calls.size, Place {})
-  State { memory: Memory(), places, orders: Orders(@calls.size) }
+  State { memory: Memory(), places, orders: Orders(@calls.size, @dequeue_count) }
 }
 
 fn Program.can_run(self, state: State, thread: Size) -> Bool {
@@ -66,6 +72,7 @@ fn Program.can_run(self, state: State, thread: Size) -> Bool {
 fn Program.after(self, take state: State, thread: Size) -> State {
   place = state.places[thread]
   (_, next) = state.memory.perform(@model, place.phase, @calls[thread][place.ended])
+  state.memory.forget_unread(@dequeue_count)
   match next {
     :go_to(phase) => state.places[thread].phase = phase
     :finish(answer) => {

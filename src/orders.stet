@@ -4,7 +4,10 @@ import ./history { Answer, Call, plain_answer }
 
 // What an order leaves behind. It has placed every operation that has ended, and perhaps some that
 // are under way. `owed` has, by thread, the answers that those must end with.
-type Ending { items: List<Int>, owed: List<Answer?> }
+//
+// `items` has only as many of the oldest as there are dequeues left to place. No answer can show
+// the values or the order of those behind them, so they're just counted.
+type Ending { items: List<Int>, unseen_count: Size, dequeues_left: Size, owed: List<Answer?> }
 
 // The endings are sorted, and there's at least one.
 pub type Orders = possible(List<Ending>) | impossible | too_many
@@ -12,8 +15,10 @@ pub type Orders = possible(List<Ending>) | impossible | too_many
 // There can be exponentially many endings, so it gives up once they'd fill this many words.
 pub const max_words = 1 << 21
 
-pub fn Orders.new(thread_count: Size) -> Orders {
-  :possible([Ending { items: [], owed: List.filled(thread_count, none) }])
+// `dequeue_count` is how many dequeues the whole history will have.
+pub fn Orders.new(thread_count: Size, dequeue_count: Size) -> Orders {
+  owed = List<Answer?>.filled(thread_count, none)
+  :possible([Ending { items: [], unseen_count: 0, dequeues_left: dequeue_count, owed }])
 }
 
 // What's left once the call of `thread` ends with `answer`. `under_way` has each thread's call, if
@@ -64,9 +69,11 @@ fn sort_key(owed: Answer?) -> (Int, Int) {
 }
 
 fn Ending.placed(take self, capacity: Int, thread: Size, call: Call) -> Ending {
-  answer = plain_answer(capacity, @items, call)
+  answer = plain_answer(capacity - @unseen_count, @items, call)
+  if call is :dequeue { @dequeues_left -= 1 }
   match (call, answer) {
-    (:enqueue(value), :ok) => @items.push(value)
+    (:enqueue(value), :ok) if @items.size < @dequeues_left => @items.push(value)
+    (:enqueue(_), :ok) => @unseen_count += 1
     (:dequeue, :value(_)) => _ = @items.remove(0)
     else => {}
   }

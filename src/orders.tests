@@ -4,9 +4,14 @@ import ./history { Entry }
 import ./histories { dequeue, doubtful_history, enqueue }
 
 // Gives each entry a thread of its own, and ends them in order.
-fn follow(capacity: Int, history: [Entry], word_limit: Int = max_words) -> Orders {
+fn follow(
+  capacity: Int,
+  history: [Entry],
+  word_limit: Int = max_words,
+  later_dequeues: Size = 0,
+) -> Orders {
   entries = history.sorted_by(entry => entry.ended)
-  var orders = Orders(entries.size)
+  var orders = Orders(entries.size, entries.count(entry => entry.call is :dequeue) + later_dequeues)
   for thread, entry in entries {
     under_way = List<Call?>.filled_by(entries.size, other => {
       if other >= thread and entries[other].started <= entry.ended {
@@ -42,10 +47,18 @@ test "a call that's placed early has to end with the answer that it was given" {
 }
 
 test "histories that leave the same choices have equal orders" {
-  expect follow(2, [enqueue(1, :ok, 0, 2), enqueue(2, :ok, 1, 3)])
-    == follow(2, [enqueue(2, :ok, 0, 2), enqueue(1, :ok, 1, 3)])
-  expect follow(2, [enqueue(1, :ok, 0, 2), enqueue(2, :ok, 1, 3)])
-    != follow(2, [enqueue(1, :ok, 0, 1), enqueue(2, :ok, 2, 3)])
+  overlapping = follow(2, [enqueue(1, :ok, 0, 2), enqueue(2, :ok, 1, 3)], later_dequeues: 2)
+  expect overlapping == follow(2, [enqueue(2, :ok, 0, 2), enqueue(1, :ok, 1, 3)], later_dequeues: 2)
+  expect overlapping != follow(2, [enqueue(1, :ok, 0, 1), enqueue(2, :ok, 2, 3)], later_dequeues: 2)
+}
+
+test "so do histories that only differ in items that no dequeue will reach" {
+  later_dequeues = each(0..=3)
+  first = [enqueue(1, :ok, 0, 0), enqueue(2, :ok, 1, 1), enqueue(3, :ok, 2, 2)]
+  second = [enqueue(1, :ok, 0, 0), enqueue(3, :ok, 1, 1), enqueue(2, :ok, 2, 2)]
+  expect (follow(3, first, max_words, later_dequeues)
+      == follow(3, second, max_words, later_dequeues))
+    == (later_dequeues < 2)
 }
 
 test "it gives up on too many orders, and doesn't take that back" {

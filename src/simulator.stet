@@ -50,6 +50,10 @@ pub type Memory {
 
 pub fn Memory.new() -> Memory { Memory {} }
 
+// Forgets the slots that this many dequeues can't reach. Each advances the head once at most, and
+// only reads the slot of a count that it loaded before that.
+pub fn Memory.forget_unread(edit self, dequeue_count: Size) { @slots.truncate(dequeue_count) }
+
 pub type Simulator {
   model: Model,
   pub readonly operations: List<Operation>,
