@@ -53,8 +53,25 @@ pub fn Orders.after(
     }
   }
 
+  if kept.size > 1 { drop_early(edit kept, capacity, under_way, thread) }
   kept.sort_by(ending => (ending.items, ending.owed.map(sort_key)))
   if kept.is_empty() { :impossible } else { :possible(kept) }
+}
+
+// Drops each ending that another can still become, by placing a call that's under way. Otherwise
+// the orders would depend on which calls had begun by the time that thread `ended` finished its
+// own.
+fn drop_early(edit endings: List<Ending>, capacity: Int, under_way: [Call?], ended: Size) {
+  var early = Set<Ending>()
+  for ending in endings {
+    for thread, begun in under_way {
+      if thread != ended and begun is some(call) and ending.owed[thread] is none {
+        early.put(ending.placed(capacity, thread, call))
+      }
+    }
+  }
+
+  endings.retain(ending => not early.has(ending))
 }
 
 fn sort_key(owed: Answer?) -> (Int, Int) {

@@ -61,6 +61,12 @@ test "so do histories that only differ in items that no dequeue will reach" {
     == (later_dequeues < 2)
 }
 
+test "a call that could as well go later isn't placed early" {
+  start = Orders(2, 0)
+  expect start.after(2, [:enqueue(1), :enqueue(2)], 0, :ok)
+    == start.after(2, [:enqueue(1), none], 0, :ok)
+}
+
 test "it gives up on too many orders, and doesn't take that back" {
   overlapping = List.filled_by(4, value => enqueue(value, :ok, 0, 9))
   expect follow(4, overlapping) is :possible(_)
