@@ -255,27 +255,54 @@ fn memory_size(state: State) -> Int {
 // Whose turn each step of a run is.
 pub data Interleaving { turns: List<Size>, is_decided: Bool }
 
-// Of the interleavings that fail with this many preemptions, which must be the fewest, returns the
-// one that has the earlier thread wherever they first differ.
-pub fn Program.first_failure(self, preemptions: Int) -> Interleaving {
-  var state = @start(), costs = List.filled(@calls.size, 0), turns = List<Size>()
-  while @first_turn(state, costs, preemptions) is some(thread) {
-    state = @after(state, thread)
-    costs = @costs_after(state, thread, costs[thread])
-    turns.push(thread)
-  }
+// A state on the way to a failure, and how many of the threads have been tried from it.
+type Fork { state: State, costs: Costs, tried: Size = 0 }
 
-  Interleaving { turns, is_decided: state.orders is :impossible }
+// Of the interleavings that fail with this many preemptions, which must be the fewest, returns the
+// one that has the earlier thread wherever they first differ. It tries them in that order.
+pub fn Program.first_failure(self, preemptions: Int) -> Interleaving {
+  var path: List<Fork> = [Fork { state: @start(), costs: List.filled(@calls.size, 0) }]
+  var seen = Layer {}
+  loop {
+    edit fork = path.last() else panic("an interleaving fails with this many preemptions")
+    if fork.tried == @calls.size {
+      // A run that has failed only runs out of steps once every thread has finished.
+      end = path.pop() else panic("there's a last fork")
+      if not end.state.has_failed() { continue }
+      turns = path.map(taken => Size(taken.tried - 1))
+      return Interleaving { turns, is_decided: end.state.orders is :impossible }
+    }
+
+    thread = fork.tried
+    fork.tried += 1
+    cost = fork.costs[thread]
+    if cost > preemptions or not @can_run(fork.state, thread) { continue }
+
+    state = @after(copy fork.state, thread)
+    costs = @costs_after(state, thread, cost)
+    if state.has_failed() or @is_worth_trying(state, costs, preemptions, edit seen) {
+      path.push(Fork { state, costs })
+    }
+  }
 }
 
-// The earliest thread whose step still leads to a failure. There's none once they've all finished.
-fn Program.first_turn(self, state: State, costs: Costs, limit: Int) -> Size? {
-  for thread, cost in costs {
-    if cost > limit or not @can_run(state, thread) { continue }
-    reached = @after(copy state, thread)
-    if reached.has_failed() { return thread }
-    if @search(reached, @costs_after(reached, thread, cost), limit) is not none { return thread }
+// A state that has been seen at no higher costs led to no failure. Once there's no room to remember
+// more, each takes a search of its own.
+fn Program.is_worth_trying(self, state: State, costs: Costs, limit: Int, edit seen: Layer) -> Bool {
+  if seen.bytes >= @room.state_bytes {
+    seen.costs = Map()
+    return @search(state, costs, limit) is not none
   }
 
-  none
+  if seen.costs.get(state) is some(known) and not is_ever_lower(costs, known) { return false }
+  seen.add(self, state, costs)
+  true
+}
+
+fn is_ever_lower(costs: Costs, known: Costs) -> Bool {
+  for thread, cost in costs {
+    if cost < known[thread] { return true }
+  }
+
+  false
 }

@@ -1,4 +1,5 @@
 import random
+import ./checker
 import ./exhaustive
 import ./model { End, Sync }
 import ./plain
@@ -93,13 +94,13 @@ test "the steps of a long failure are found about as fast as the failure is" (
   producer_is_first: Bool,
 ) {
   model = Model {
-    capacity: 256,
+    capacity: 1024,
     enqueue: End { sync: enqueue_sync },
     dequeue: End { sync: dequeue_sync, order: :counter_first },
   }
 
   producer = if producer_is_first { 0 } else { 2 }
-  operations = List.filled_by(257, value => Operation { thread: producer, call: :enqueue(value) })
+  operations = List.filled_by(1025, value => Operation { thread: producer, call: :enqueue(value) })
     + [Operation { thread: 1, call: :dequeue }]
   program = program_of(model, operations)
   expect program.fewest_preemptions(9) == 2
@@ -107,5 +108,5 @@ test "the steps of a long failure are found about as fast as the failure is" (
   var simulator = Simulator(model, 3, operations)
   for turn in program.first_failure(2).turns { simulator.step(turn) }
   expect simulator.history.size == operations.size
-  expect exhaustive.find_violation(model.capacity, [], simulator.history) is not none
+  expect checker.check(model.capacity, simulator.history, :quick) is :violated
 }
