@@ -1,10 +1,7 @@
 # Notes
 
 ## Open questions
-- What should `--bytes` do when low bytes hide the failure? If a dequeue wrongly gets 263 in place of
-  7, both are written as 7, and the schedule passes on the board. That breaks rules 1 and 10, so for
-  just those reports some values get another byte, and the report says which. Would you rather have
-  them refused?
+None.
 
 ## Rules that must always hold
 1. The schedule that I'm given, replayed from scratch, still has a history that no sequential

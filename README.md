@@ -140,13 +140,13 @@ those lines say how far it got. These times are from four cores:
 
 | Model | Operations | Result | Time |
 |-|-|-|-|
-| aba.json | shrunk.txt's 9 | 7 fail | 0.2 s |
-| aba.json | recorded.txt's 1,000 | 7 fail | 0.4 s |
-| aba.json | a million, in 4 threads | 7 fail | 0.5 s |
-| aba.json | 4,000, in 16 threads | 7 fail | 1.1 s |
+| aba.json | shrunk.txt's 9 | 7 fail | 0.05 s |
+| aba.json | recorded.txt's 1,000 | 7 fail | 0.2 s |
+| aba.json | a million, in 4 threads | 7 fail | 0.3 s |
+| aba.json | 4,000, in 16 threads | 7 fail | 0.7 s |
 | mended.json | shrunk.txt's 9 | nothing fails | 0.03 s |
 | mended.json | recorded.txt's, with `--operations 10` | nothing fails | 1.3 s |
-| mended.json | recorded.txt's, with `--operations 13` | nothing fails | 18 s |
+| mended.json | recorded.txt's, with `--operations 13` | nothing fails | 16 s |
 
 ## Values that fit in a byte
 With `--bytes`, `shrink` and `explore` search as usual, and then write each value in the report as its
@@ -242,21 +242,25 @@ pass is only tested, and if one failed, the program would panic.
 ## What's only tested
 - The queue's algorithm: what each step reads and writes, when it locks, and what it answers.
 - Reading models and schedules. "Parsed" above means by this program's own parser.
-- The report's layout and wording, and the exit codes.
+- The report's layout and wording, the exit codes, and the count of runs that `stress` couldn't
+  decide.
 - With `--bytes`: the values in the table and the last two lines, which other bytes are chosen and
   how they're listed, and that some are always found for up to 256 different values.
 - What's said of a schedule that stops early: its words and numbers, that the warning comes first, and
   that it's also given with exit code 4.
 - `shrink`'s faster checker, against the exhaustive one. It alone decides that a recording doesn't
   fail (exit code 1).
+- That this checker decides recordings whose values repeat. That's tried on generated round-robin
+  ones with one consumer.
 - That the exhaustive search gets through a long history in which few operations overlap at once.
 - That `shrink`'s workers stop, and only when no move or slide improves on the result. That's tried
   on generated designs. In simulated interleavings it's tried on four, which between them have locks,
   compare-and-swap and counters that wrap.
 - That `explore` misses nothing, and breaks ties as it should. On generated designs and files of
   seven operations, it's compared with running every candidate of up to five on the simulator. Each
-  shortcut is also compared with a plain version: its own checker, and passing over operations that
-  differ from others only in their values or their threads.
+  shortcut is also compared with a plain version: its own checker, forgetting the values that no
+  dequeue can reach, and passing over operations that differ from others only in their values or
+  their threads.
 - That `explore`'s output is the same with any number of workers, in simulated interleavings too.
 - What `explore` does with a candidate that it can't decide. The tests lower its checker's budget,
   since no file is known that uses it up.
@@ -264,22 +268,31 @@ pass is only tested, and if one failed, the program would panic.
 ## Limits
 `shrink`'s result is a local minimum, so a smaller schedule may exist. `explore` looks for one.
 
-On four cores, shrinking 100,000 operations takes up to a few seconds, and shrinking a million
-needs about 1.4 GB. A result that can't get below thousands of operations, as when a large queue has
-to overflow, is slow to reach and to confirm. Twice the operations can take eight times as long and
-four times the memory: the worst that was measured took 32 s for 2,049, and over five minutes and
-1.3 GB for 4,097.
+An interrupted `shrink` prints no report, so its best so far is lost. Its memory grows with its
+workers, of which there's one for each core by default: a million operations need about 0.5 GB with
+one, 1.4 GB with 4, and 9.5 GB with 32.
+
+On four cores, shrinking 100,000 operations takes up to a few seconds. A result that can't get below
+thousands of operations, as when a large queue has to overflow, is slow to reach and to confirm.
+Twice the operations can take eight times as long and four times the memory: the worst that was
+measured took 32 s for 2,049, and over five minutes and 1.3 GB for 4,097.
 
 For `explore`, each further operation typically takes two to five times as long, and more with many
 threads. It's much slower if dozens of threads have different lists with values that repeat. A worker
 uses up to about 360 MB, and once a search needs more than that it slows down sharply. Each choice
 of operations is searched on one core, and so are the report's steps, so a file with few choices may
-not keep every core busy: a failure of 102 operations in two threads took 8 s.
+not keep every core busy: a failure of 258 operations in two threads took 2 s, and one of 1,026
+took 35 s.
+
+Threads that retry a `cas` cost the most. Five threads with one call each take up to about 3 s. With
+a sixth, it may not finish: five `cas` enqueues and a dequeue had no answer after three minutes.
+`--preemptions` brings such a search within reach.
 
 Checking a history is exponential at worst. `shrink`'s checker gives up on a very hard one, and the
 report counts any such candidates. It uses about 1 GB before it gives up on a recording, and then
 suggests `explore`, which doesn't need that history. That's rare. When it was seen in generated
-recordings, they had over 200 threads, or else values that repeat and eight or more consumers.
+recordings, they had over 200 threads, or else 16 or more producers of two or three different
+values, and several consumers.
 
 `explore` only notices a cut that leaves a line it can't read, no operations, or fewer than the
 `stress` line gives. So it misses any other cut in a file without that line, such as a report or a
