@@ -33,6 +33,24 @@ test "stress prints a schedule that fails, and the same one for the same seed" w
   })
 }
 
+test "stress prints the run's size, then its threads, and then its steps" with scenarios {
+  printed = """
+    # 6 operations, 1 preemption, 24 steps
+    thread P1: enqueue 1, enqueue 2
+    thread C1: dequeue, dequeue
+    thread M1: dequeue, enqueue 3
+    run P1 3
+    run M1 8
+    run P1 5
+    run C1 8
+
+    """
+  with_tool(() => {
+    options = "--producers 1 --consumers 1 --mixed 1 --operations 2 --seed 3"
+    expect run_command("stress early-claim.json {options}") == CommandResult { stdout: printed }
+  })
+}
+
 test "stress says when it finds nothing" with scenarios {
   with_tool(() => {
     options = each("--operations 10", "--operations 0", "--producers 0 --consumers 0")
@@ -48,6 +66,17 @@ test "a missing or invalid model is refused" with scenarios {
     expect run_command("stress no-room.json") == CommandResult {
       exit_code: 2,
       stderr: "qshrink: no-room.json: \"capacity\": must be at least 1\n",
+    }
+  })
+}
+
+test "a model whose counters wrap in the middle of a lap is refused" with scenarios {
+  source = `{"capacity": 4, "counters_wrap_at": 6, "enqueue": {"sync": "lock"}, "dequeue": {"sync": "cas"}}`
+  with_tool(() => {
+    write_file("m.json", source)
+    expect run_command("stress m.json") == CommandResult {
+      exit_code: 2,
+      stderr: "qshrink: m.json: counters_wrap_at must be a multiple of capacity, and larger than it\n",
     }
   })
 }
@@ -97,6 +126,46 @@ test "shrink reports the schedule, its history, the culprit and the count" with 
   })
 }
 
+test "shrink blames an enqueue that succeeds when the queue is full" with scenarios {
+  source = `{"capacity": 1, "enqueue": {"sync": "plain"}, "dequeue": {"sync": "plain"}}`
+  text = """
+    thread A: enqueue 1
+    thread B: enqueue 2
+    thread C: dequeue
+    run A 2
+    run B 4
+    run A 2
+    run C 4
+    """
+  printed = """
+    # Recorded: 3 operations, 1 preemption
+    # Smallest: 2 operations, 1 preemption
+    # Candidates tried: 17
+
+    thread A: enqueue 1
+    thread B: enqueue 2
+    run A 2
+    run B 4
+    run A 2
+
+    # step  A                   B
+    #       enqueue 1
+    #    1    load tail: 0
+    #    2    load head: 0
+    #       ... preempted
+    #  3-6                      enqueue 2 -> ok
+    #    7    write slot 0 = 1
+    #    8    store tail = 1
+    #       -> ok (!)
+
+    # (!) No sequential order explains A's enqueue 1 -> ok, at steps 1-8.
+    # In an order that explains the earlier answers, a plain queue holds [2] and answers full.
+
+    """
+  expect shrunk(source, text, "")
+    == CommandResult { stdout: printed, stderr: "info: improved operations=2 preemptions=1\n" }
+}
+
 test "a report is a schedule that fails, and shrinks no further" with scenarios {
   with_tool(() => {
     write_file("recorded", run_command("stress early-claim.json --operations 10").stdout)
@@ -133,6 +202,11 @@ test "a schedule that can't be shrunk is refused, with the reason" with scenario
       "in stops early, after 1,000 steps, with 1,001 operations unfinished",
     ),
     ("thread A:\nrun A 1", 2, "in doesn't fit the model: at step 1, A has finished its operations"),
+    (
+      "thread A: enqueue 1\nthread B: enqueue 2\nrun A 5\nrun B 1\n",
+      2,
+      "in doesn't fit the model: at step 6, B is waiting for a lock",
+    ),
     ("\nthread A: push 1", 2, "in: line 2: expected `enqueue INTEGER` or `dequeue`"),
     (recording, 2, "in doesn't fit the model: at step 22, main has finished its operations"),
   )
@@ -353,6 +427,48 @@ test "explore finds 2 operations where shrink stops at 10" with scenarios {
   expect explored(source, text, "") == CommandResult { stdout: printed, stderr: cleared(1) }
 }
 
+test "explore finds an enqueue that overwrites a slot before its cas fails" with scenarios {
+  source = `{"capacity": 4, "enqueue": {"sync": "cas"}, "dequeue": {"sync": "lock"}}`
+  text = """
+    thread A: enqueue 1
+    thread B: enqueue 2
+    thread C: dequeue, dequeue
+    """
+  printed = """
+    # Limits: up to 4 operations and any number of preemptions
+    # Smallest: 4 operations, 1 preemption
+
+    thread A: enqueue 1
+    thread B: enqueue 2
+    thread C: dequeue, dequeue
+    run A 2
+    run B 4
+    run A 6
+    run C 12
+
+    #  step  A                   B                C
+    #        enqueue 1
+    #     1    load tail: 0
+    #     2    load head: 0
+    #        ... preempted
+    #   3-6                      enqueue 2 -> ok
+    #     7    write slot 0 = 1
+    #     8    cas tail 0 fails
+    #     9    load tail: 1
+    #    10    load head: 0
+    #    11    write slot 1 = 1
+    #    12    cas tail 1 to 2
+    #        -> ok
+    # 13-18                                       dequeue -> 1
+    # 19-24                                       dequeue -> 1 (!)
+
+    # (!) No sequential order explains C's dequeue -> 1, at steps 19-24.
+    # In an order that explains the earlier answers, a plain queue holds [2] and answers 2.
+
+    """
+  expect explored(source, text, "") == CommandResult { stdout: printed, stderr: cleared(3) }
+}
+
 test "explore takes fewer operations, even if they need more preemptions" with scenarios {
   printed = """
     # Limits: up to 9 operations and any number of preemptions
@@ -500,6 +616,40 @@ test "explore breaks ties by the order in which the file names its threads" with
   expect explored(aba, text, "--workers 7") == CommandResult { stdout: printed, stderr: cleared(6) }
 }
 
+test "a thread line with no operations fixes that thread's place in explore's ties" with scenarios {
+  text = """
+    thread Q:
+    thread P: enqueue 1
+    thread C: dequeue
+    thread Q: enqueue 2
+    """
+  printed = """
+    # Limits: up to 3 operations and any number of preemptions
+    # Smallest: 2 operations, 1 preemption
+
+    thread Q: enqueue 2
+    thread C: dequeue
+    run Q 3
+    run C 4
+    run Q 1
+
+    # step  Q                   C
+    #       enqueue 2
+    #    1    load tail: 0
+    #    2    load head: 0
+    #    3    cas tail 0 to 1
+    #       ... preempted
+    #  4-7                      dequeue -> garbage (!)
+    #    8    write slot 0 = 2
+    #       -> ok
+
+    # (!) No sequential order explains C's dequeue -> garbage, at steps 4-7.
+    # In an order that explains the earlier answers, a plain queue holds [2] and answers 2.
+
+    """
+  expect explored(early_claim, text, "") == CommandResult { stdout: printed, stderr: cleared(1) }
+}
+
 test "explore passes over equal values that hide a failure, and doesn't warn of an early stop"
     with scenarios {
   text = """
@@ -631,6 +781,13 @@ test "explore refuses a recording with fewer operations than its first line give
   (source, text, options, counts) = each(
     (aba, aba_producers(), "--operations 7", "500 of the 1,000"),
     (early_claim, copy twelve.trim_suffix(", dequeue"), "--bytes", "11 of the 12"),
+    (
+      early_claim,
+      "\u{feff}# 3 operations, 1 preemption, 12 steps  \r\n"
+        + "thread P: enqueue 1\r\nthread C: dequeue\r\n",
+      "",
+      "2 of the 3",
+    ),
   )
   expect explored(source, text, options) == CommandResult {
     exit_code: 2,
@@ -1025,6 +1182,51 @@ test "a value whose low byte would hide the failure gets another, and the report
 
   again = shrunk(late_read, result.stdout, "")
   expect (again.exit_code, again.stderr) == (0, "")
+}
+
+test "with --bytes, the next byte up from 255 is 0" with scenarios {
+  source = `{"capacity": 1, "enqueue": {"sync": "lock"}, "dequeue": {"sync": "cas", "order": "counter_first"}}`
+  text = """
+    thread P: enqueue 255, enqueue -1
+    thread C: dequeue
+    """
+  printed = """
+    # Limits: up to 3 operations and any number of preemptions
+    # Smallest: 3 operations, 2 preemptions
+    # Low bytes alone would hide the failure, so:
+    #   P's operation 2 enqueues 0 in place of 255
+
+    thread P: enqueue 255, enqueue 0
+    thread C: dequeue
+    run P 8
+    run C 3
+    run P 4
+    run C 1
+
+    # step  P                   C
+    #  1-6  enqueue 255 -> ok
+    #       enqueue 0
+    #    7    lock
+    #    8    load tail: 1
+    #       ... preempted
+    #                           dequeue
+    #    9                        load head: 0
+    #   10                        load tail: 1
+    #   11                        cas head 0 to 1
+    #                           ... preempted
+    #   12    load head: 1
+    #   13    write slot 0 = 0
+    #   14    store tail = 2
+    #   15    unlock
+    #       -> ok
+    #   16                        read slot 0: 0
+    #                           -> 0 (!)
+
+    # (!) No sequential order explains C's dequeue -> 0, at steps 9-16.
+    # In an order that explains the earlier answers, a plain queue holds [255] and answers 255.
+
+    """
+  expect explored(source, text, "--bytes") == CommandResult { stdout: printed, stderr: cleared(2) }
 }
 
 // C gets 257 in place of 1, 2 or 3, which were enqueued together. Those are the bytes that are
