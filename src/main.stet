@@ -4,18 +4,18 @@ import cores
 import io
 import logging
 import system
-import ./board
-import ./checker
-import ./explore { Limits, explore, is_candidate }
-import ./history { is_unexplained }
-import ./interleavings { Room }
-import ./model { Model }
-import ./ordering { comes_from }
-import ./replay { Run, find_early_stop, gives_every_step, replay }
-import ./report { Source, report, stands_for }
-import ./schedule { Schedule }
-import ./shrink { WorkerCount, shrink }
-import ./stress
+import ./checkers/checker
+import ./explore/explore { Limits, explore, is_candidate }
+import ./explore/interleavings { Room }
+import ./queue/history { is_unexplained }
+import ./queue/model { Model }
+import ./queue/ordering { comes_from }
+import ./queue/replay { Run, find_early_stop, gives_every_step, replay }
+import ./queue/schedule { Schedule }
+import ./report/report { Source, report, stands_for }
+import ./shrink/board
+import ./shrink/shrink { WorkerCount, shrink }
+import ./stress/stress
 
 // Shrinks a thread interleaving that breaks a simulated queue's linearizability.
 type Command =

@@ -2,12 +2,12 @@
 import json
 import random
 import server/scenarios { CommandResult, run_command, write_file }
-import ./checker
-import ./exhaustive
-import ./model { End }
-import ./samples
-import ./schedule { Burst, Schedule }
-import ./simulator { Simulator }
+import ./checkers/checker
+import ./checkers/exhaustive
+import ./queue/model { End }
+import ./queue/schedule { Burst, Schedule }
+import ./queue/simulator { Simulator }
+import ./testing/samples
 
 const early_claim: [u8] = embed "../examples/early-claim.json"
 const two_locks: [u8] = embed "../examples/two-locks.json"

@@ -1,308 +1,0 @@
-// Tries every interleaving of some threads' calls, to find the fewest preemptions with which they
-// fail. It takes all the runs forward together, a step at a time. Those that reach the same state
-// have the same future, so they go on as one.
-//
-// Here a run that can't be decided counts as failing, so that it's never passed over.
-part proofs/interleavings
-
-import bytes
-import ./history { Call }
-import ./model { Model }
-import ./orders { Orders }
-import ./simulator { Memory, Phase }
-
-// The memory that one search may use. Less room for states only makes it slower.
-pub data Room { state_bytes: Int = 300 << 20, order_words: Int = orders.max_words }
-
-// `calls` and `twins` are by thread. A thread's twin is the latest before it that makes the same
-// calls, apart from values that are only enqueued once. If two twins trade places, the run fails
-// just as it did. So only the runs in which they begin in order are tried, which also win any tie.
-pub type Program {
-  model: Model,
-  calls: List<List<Call>>,
-  twins: List<Size?>,
-  dequeue_count: Size,
-  room: Room,
-}
-
-pub fn Program.new(model: Model, take calls: List<List<Call>>, room: Room = Room {}) -> Program {
-  var uses = Map<Call, Int>()
-  for own in calls {
-    for call in own { uses.increment(call) }
-  }
-
-  var latest = Map<List<Call?>, Size>(), twins = List<Size?>()
-  for thread, own in calls {
-    likeness: List<Call?> =
-      own.map(call => if call is :enqueue(_) and uses[call] == 1 { none } else { call })
-    twins.push(latest.put(likeness, thread))
-  }
-
-  Program { model, calls, twins, dequeue_count: uses.get(:dequeue) else 0, room }
-}
-
-// How far a thread has got.
-type Place { ended: Size = 0, phase: Phase = :begin }
-
-fn Place.has_begun(self) -> Bool { @ended > 0 or @phase is not :begin }
-
-// All that decides how a run can go on, and whether it fails.
-type State { memory: Memory, places: List<Place>, orders: Orders }
-
-// A run that has failed can always finish with no more preemptions, so it needn't be followed.
-fn State.has_failed(self) -> Bool { @orders is not :possible(_) }
-
-// For each thread, the fewest preemptions with which a run can be in a state and go on with it.
-type Costs = List<Int>
-
-fn Program.start(self) -> State {
-  places = List.filled(@calls.size, Place {})
-  State { memory: Memory(), places, orders: Orders(@calls.size, @dequeue_count) }
-}
-
-fn Program.can_run(self, state: State, thread: Size) -> Bool {
-  claim result == @may_step(state, thread)
-
-  place = state.places[thread]
-  call = @calls[thread].get(place.ended) else return false
-  if @twins[thread] is some(twin) and not state.places[twin].has_begun() { return false }
-  not state.memory.holds_up(place.phase, call)
-}
-
-fn Program.after(self, take state: State, thread: Size) -> State {
-  place = state.places[thread]
-  (_, next) = state.memory.perform(@model, place.phase, @calls[thread][place.ended])
-  state.memory.forget_unread(@dequeue_count)
-  match next {
-    :go_to(phase) => state.places[thread].phase = phase
-    :finish(answer) => {
-      under_way = @calls_under_way(state)
-      state.orders =
-        state.orders.after(@model.capacity, under_way, thread, answer, @room.order_words)
-      state.places[thread] = Place { ended: place.ended + 1 }
-    }
-  }
-
-  state
-}
-
-fn Program.calls_under_way(self, state: State) -> List<Call?> {
-  List<Call?>.filled_by(@calls.size, thread => {
-    place = state.places[thread]
-    if place.phase is :begin { none } else { @calls[thread][place.ended] }
-  })
-}
-
-// `thread` has just taken a step to `state`, in a run with `cost` preemptions.
-fn Program.costs_after(self, state: State, thread: Size, cost: Int) -> Costs {
-  claim @are_costs_after(state, thread, cost, result)
-
-  var costs = List.filled(@calls.size, if @can_run(state, thread) { cost + 1 } else { cost })
-  costs[thread] = cost
-  costs
-}
-
-// Returns none if no interleaving fails with `limit` preemptions or fewer.
-pub fn Program.fewest_preemptions(self, limit: Int) -> Int? {
-  // It misses no run in which twins begin in order.
-  claim every turns: List<Size> {
-    every most in 0..=limit {
-      if @fails_with(@start(), turns, most) { is_within(result, most) }
-    }
-  }
-
-  @search(@start(), List.filled(@calls.size, 0), limit)
-}
-
-// Whether a run that takes these turns from `state` fails, with no more than `most` preemptions.
-spec fn Program.fails_with(self, state: State, turns: [Size], most: Int) -> Bool {
-  thread = turns.first() else return false
-  if most < 0 or not @may_step(state, thread) { return false }
-  reached = @stepped(state, thread) else return false
-  if reached.has_failed() { return true }
-  next = turns.get(1) else return false
-  preempts = next != thread and @may_step(reached, thread)
-  @fails_with(reached, turns[1..], if preempts { most - 1 } else { most })
-}
-
-// It's none only if the step would panic.
-spec fn Program.stepped(self, state: State, thread: Size) -> State? {
-  opaque
-
-  if @after(state, thread) returns _ { @after(state, thread) } else { none }
-}
-
-spec fn Program.may_step(self, state: State, thread: Size) -> Bool {
-  calls = @calls.get(thread) else return false
-  place = state.places.get(thread) else return false
-  if @twins.get(thread) is some(some(twin)) and state.places.get(twin) == (Place {}) {
-    return false
-  }
-
-  calls.get(place.ended) is some(call) and not state.memory.holds_up(place.phase, call)
-}
-
-spec fn is_within(fewest: Int?, most: Int) -> Bool { fewest is some(found) and found <= most }
-
-// A state that has yet to be followed, `steps` from where the search began.
-type Lead { state: State, costs: Costs, steps: Size }
-
-// The states that some leads reach in one step.
-type Layer { costs: Map<State, Costs> = Map(), bytes: Int = 0 }
-
-fn Program.search(self, state: State, costs: Costs, limit: Int) -> Int? {
-  claim every most: Int {
-    if most <= limit and not is_within(result, most) { @is_safe(state, costs, most) }
-  }
-
-  var leads: List<Lead> = [Lead { state, costs, steps: 0 }], lead_bytes = memory_size(state)
-  var fewest: Int? = none
-  while leads.last()?.steps is some(steps) {
-    // If the next states don't all fit, the leads that are left wait until those have been followed
-    // to the end. Each layer leaves some room for the ones after it.
-    var next = Layer {}
-    while leads.last()?.steps == steps
-        and (next.costs.is_empty() or next.bytes < (@room.state_bytes - lead_bytes) / 3 * 2) {
-      invariant every most: Int {
-        if most <= limit
-            and not is_within(fewest, most)
-            and @are_safe(leads, most)
-            and next.is_safe(self, most) {
-          @is_safe(state, costs, most)
-        }
-      }
-
-      lead = leads.pop() else panic("there's a last lead")
-      lead_bytes -= memory_size(lead.state)
-      @follow(lead, limit, edit next, edit fewest)
-    }
-
-    lead_bytes += next.bytes
-    next.move_to(self, edit leads, steps + 1)
-  }
-
-  fewest
-}
-
-// Has each thread that can run take a step from the lead, unless that costs too much.
-fn Program.follow(self, lead: Lead, limit: Int, edit next: Layer, edit fewest: Int?) {
-  claim every most: Int {
-    if most <= limit and not is_within(fewest, most) and next.is_safe(self, most) {
-      not is_within(old fewest, most)
-        and (old next).is_safe(self, most)
-        and @is_safe(lead.state, lead.costs, most)
-    }
-  }
-
-  for thread in 0..@calls.size {
-    invariant every most: Int {
-      if most <= limit and not is_within(fewest, most) and next.is_safe(self, most) {
-        not is_within(old fewest, most)
-          and (old next).is_safe(self, most)
-          and every done in 0..thread {
-            lead.costs.get(done) is some(cost) and @is_safe_step(lead.state, done, most - cost)
-          }
-      }
-    }
-
-    cost = lead.costs[thread]
-    if cost > limit or not @can_run(lead.state, thread) { continue }
-    if fewest is some(known) and known <= cost { continue }
-
-    reached = @after(copy lead.state, thread)
-    if reached.has_failed() {
-      fewest = cost
-    } else {
-      costs = @costs_after(reached, thread, cost)
-      proof step_is_safe(self, lead.state, thread, cost, reached, costs)
-      next.add(self, reached, costs)
-    }
-  }
-}
-
-fn Layer.add(edit self, program: Program, take state: State, take costs: Costs) {
-  claim every most: Int {
-    if @is_safe(program, most) {
-      (old self).is_safe(program, most) and program.is_safe(old state, old costs, most)
-    }
-  }
-
-  if edit @costs.get(state) is some(known) {
-    spec before = copy known
-    for thread, edit least in known { least = min(least, costs[thread]) }
-    proof lower_costs_cover(program, state, known, before)
-    proof lower_costs_cover(program, state, known, costs)
-  } else {
-    @bytes += memory_size(state)
-    @costs.put(state, costs)
-  }
-}
-
-fn Layer.move_to(take self, program: Program, edit leads: List<Lead>, steps: Size) {
-  claim every most: Int {
-    if program.are_safe(leads, most) {
-      program.are_safe(old leads, most) and (old self).is_safe(program, most)
-    }
-  }
-
-  leads.append(@costs.into_list().map(((state, costs)) => Lead { state, costs, steps }))
-}
-
-fn memory_size(state: State) -> Int {
-  bytes.memory_size(state) else panic("a state can be measured")
-}
-
-// Whose turn each step of a run is.
-pub data Interleaving { turns: List<Size>, is_decided: Bool }
-
-// A state on the way to a failure, and how many of the threads have been tried from it.
-type Fork { state: State, costs: Costs, tried: Size = 0 }
-
-// Of the interleavings that fail with this many preemptions, which must be the fewest, returns the
-// one that has the earlier thread wherever they first differ. It tries them in that order.
-pub fn Program.first_failure(self, preemptions: Int) -> Interleaving {
-  var path: List<Fork> = [Fork { state: @start(), costs: List.filled(@calls.size, 0) }]
-  var seen = Layer {}
-  loop {
-    edit fork = path.last() else panic("an interleaving fails with this many preemptions")
-    if fork.tried == @calls.size {
-      // A run that has failed only runs out of steps once every thread has finished.
-      end = path.pop() else panic("there's a last fork")
-      if not end.state.has_failed() { continue }
-      turns = path.map(taken => Size(taken.tried - 1))
-      return Interleaving { turns, is_decided: end.state.orders is :impossible }
-    }
-
-    thread = fork.tried
-    fork.tried += 1
-    cost = fork.costs[thread]
-    if cost > preemptions or not @can_run(fork.state, thread) { continue }
-
-    state = @after(copy fork.state, thread)
-    costs = @costs_after(state, thread, cost)
-    if state.has_failed() or @is_worth_trying(state, costs, preemptions, edit seen) {
-      path.push(Fork { state, costs })
-    }
-  }
-}
-
-// A state that has been seen at no higher costs led to no failure. Once there's no room to remember
-// more, each takes a search of its own.
-fn Program.is_worth_trying(self, state: State, costs: Costs, limit: Int, edit seen: Layer) -> Bool {
-  if seen.bytes >= @room.state_bytes {
-    seen.costs = Map()
-    return @search(state, costs, limit) is not none
-  }
-
-  if seen.costs.get(state) is some(known) and not is_ever_lower(costs, known) { return false }
-  seen.add(self, state, costs)
-  true
-}
-
-fn is_ever_lower(costs: Costs, known: Costs) -> Bool {
-  for thread, cost in costs {
-    if cost < known[thread] { return true }
-  }
-
-  false
-}
