@@ -9,9 +9,9 @@ import ./explore/explore { Limits, explore, is_candidate }
 import ./explore/interleavings { Room }
 import ./queue/history { is_unexplained }
 import ./queue/model { Model }
-import ./queue/ordering { comes_from }
 import ./queue/replay { Run, find_early_stop, gives_every_step, replay }
 import ./queue/schedule { Schedule }
+import ./queue/subsequence { comes_from }
 import ./report/report { Source, report, stands_for }
 import ./shrink/board
 import ./shrink/shrink { WorkerCount, shrink }

@@ -4,15 +4,15 @@ import cores
 import logging
 import ../queue/history { Call }
 import ../queue/model { Model }
-import ../queue/ordering { is_from, keeps_order }
 import ../queue/replay { Cost, Run }
 import ../queue/schedule { Schedule }
 import ../queue/simulator { Simulator }
+import ../queue/subsequence { is_from, keeps_order }
 import ../shrink/shrink { WorkerCount }
+import ./chooser { Choice, Chooser }
 import ./interleavings { Program, Room }
 import ./listing { Listing }
 import ./shapes { Shapes }
-import ./values { Choice, Chooser }
 
 pub data Limits { operations: Size, preemptions: Int? }
 

@@ -7,9 +7,9 @@ import ../queue/replay { Cost, Run, has_same_turns, is_same_run, replay }
 import ../queue/schedule
 import ../queue/simulator { Access }
 import ../shrink/board { Counts }
+import ./byte_choice { choose_bytes }
 import ./byte_map { ByteMap, has_only_bytes }
 import ./finding { Finding }
-import ./fitting { fit }
 
 // How a run was found, for the top of its report.
 pub type Source = shrunk(recorded: Cost, candidates: Counts) | explored(Limits)
@@ -35,12 +35,12 @@ pub fn report(model: Model, smallest: Run, source: Source, in_bytes: Bool = fals
   }
 
   claim if succeeds and in_bytes {
-    last fit(_, original) returned some((fitted, _))
+    last choose_bytes(_, original) returned some((as_bytes, _))
       and is_same_run(original.run, smallest)
-      and replay(model, schedule.parse(result)) == fitted.run
+      and replay(model, schedule.parse(result)) == as_bytes.run
   }
 
-  claim if fails { in_bytes and last fit returned none }
+  claim if fails { in_bytes and last choose_bytes returned none }
 
   confirmed = finding.confirm(model, smallest.schedule().to_text()) catch _ {
     panic("a run's own schedule can be read and replayed")
@@ -51,8 +51,8 @@ pub fn report(model: Model, smallest: Run, source: Source, in_bytes: Bool = fals
 
   if not in_bytes { return checked_text(model, found, source, "") }
 
-  (fitted, bytes) = fit(model, found) else fail HiddenByBytes {}
-  checked_text(model, fitted, source, stand_in_note(found.run, bytes))
+  (as_bytes, bytes) = choose_bytes(model, found) else fail HiddenByBytes {}
+  checked_text(model, as_bytes, source, stand_in_note(found.run, bytes))
 }
 
 fn checked_text(model: Model, finding: Finding, source: Source, note: Str) -> Text {

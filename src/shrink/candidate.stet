@@ -1,9 +1,9 @@
 // A schedule that a worker wants to try. It's made from a run by dropping operations or reordering
 // steps, and in no other way.
 import ../queue/model { Model }
-import ../queue/ordering { keeps_order }
 import ../queue/replay { Run }
 import ../queue/simulator { Operation, Simulator }
+import ../queue/subsequence { keeps_order }
 
 // `plan` says whose turn each step is, by a position in `operations`. It's only a guide, since an
 // edit can change how many steps an operation needs.

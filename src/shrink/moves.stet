@@ -1,6 +1,6 @@
 // The ways in which a run might be made smaller.
-import ../queue/ordering { keeps_order }
 import ../queue/replay { Run }
+import ../queue/subsequence { keeps_order }
 import ./candidate { Candidate }
 
 // The positions from `start` up to `end`, without `end`.

@@ -3,8 +3,8 @@ import cores
 import logging
 import tasks
 import ../queue/model { Model }
-import ../queue/ordering { comes_from, is_from, order_carries_over }
 import ../queue/replay { Run }
+import ../queue/subsequence { comes_from, is_from, order_carries_over }
 import ./board { Board, Counterexample, Counts }
 import ./moves { Move }
 

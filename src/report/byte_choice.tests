@@ -12,7 +12,7 @@ fn stand_ins_for(values: [Int]) -> Map<Int, u8> {
   text = values.map(value => "thread P: enqueue {value}\n").join("")
     + "thread C: dequeue\nrun P {6 * model.capacity}\nrun C 3\nrun P 6\n"
   original = finding.confirm(model, text) else panic("an overwritten value is a failure")
-  (_, bytes) = fit(model, original) else panic("there are bytes that fail")
+  (_, bytes) = choose_bytes(model, original) else panic("there are bytes that fail")
   bytes.stand_ins
 }
 

@@ -9,7 +9,7 @@ import ./finding { Finding, is_right }
 // Uses low bytes if they keep the failure. Otherwise it gives the values that share a byte another,
 // one at a time, until the failure is back. With up to 256 values that always works, since at worst
 // each ends up with a byte of its own. With more, it may return none.
-pub fn fit(model: Model, original: Finding) -> (Finding, ByteMap)? {
+pub fn choose_bytes(model: Model, original: Finding) -> (Finding, ByteMap)? {
   proved require is_right(model.capacity, original)
   claim if result is some((found, bytes)) {
     found.run.history == bytes.history(original.run.history)
