@@ -4,7 +4,7 @@ import cores
 import io
 import logging
 import system
-import ./checkers/checker
+import ./checkers/fast_checker
 import ./explore/explore { Limits, explore, is_candidate }
 import ./explore/interleavings { Room }
 import ./queue/history { is_unexplained }
@@ -193,7 +193,7 @@ fn run_stress(model: Model, options: StressOptions) -> Text {
   claim if fails Failure.nothing_fails(_) {
     every index in 0..options.runs {
       run = stress.random_run(model, options.workload(), options.seed, index)
-      checker.check(model.capacity, run.history, :full) is :linearizable
+      fast_checker.check(model.capacity, run.history, :full) is :linearizable
     }
   }
 

@@ -2,8 +2,8 @@
 import json
 import random
 import server/scenarios { CommandResult, run_command, write_file }
-import ./checkers/checker
-import ./checkers/exhaustive
+import ./checkers/fast_checker
+import ./checkers/proved_checker
 import ./queue/model { End }
 import ./queue/schedule { Burst, Schedule }
 import ./queue/simulator { Simulator }
@@ -27,7 +27,7 @@ test "stress prints a schedule that fails, and the same one for the same seed" w
     printed = run_command(arguments).stdout
     run = samples.replay_text(model.parse(early_claim), printed)
     expect run.threads == ["P1", "C1", "C2", "M1"] and run.operations.size == 40
-    expect checker.check(8, run.history, :quick) == :violated
+    expect fast_checker.check(8, run.history, :quick) == :violated
     expect run_command(arguments) == CommandResult { stdout: printed }
     expect run_command("{arguments} --seed 2").stdout != printed
   })
@@ -313,7 +313,7 @@ test "wherever a recording is cut, no answer silently rests on steps that it did
       whole = shrink_text(finished.schedule().to_text())
       expect not whole.stderr.contains("stops early")
 
-      if exhaustive.find_violation(drawn.capacity, [], finished.history) is none {
+      if proved_checker.find_violation(drawn.capacity, [], finished.history) is none {
         expect whole.exit_code == 1
         expect shrink_text(cut.to_text())
           == CommandResult { exit_code: 2, stderr: "qshrink: {words}" }

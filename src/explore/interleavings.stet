@@ -6,13 +6,13 @@
 part proofs/interleavings
 
 import bytes
-import ../checkers/orders { Orders }
+import ../checkers/incremental_checker { Orders }
 import ../queue/history { Call }
 import ../queue/model { Model }
 import ../queue/simulator { Memory, Phase }
 
 // The memory that one search may use. Less room for states only makes it slower.
-pub data Room { state_bytes: Int = 300 << 20, order_words: Int = orders.max_words }
+pub data Room { state_bytes: Int = 300 << 20, order_words: Int = incremental_checker.max_words }
 
 // `calls` and `twins` are by thread. A thread's twin is the latest before it that makes the same
 // calls, apart from values that are only enqueued once. If two twins trade places, the run fails

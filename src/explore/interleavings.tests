@@ -1,6 +1,6 @@
 import random
-import ../checkers/checker
-import ../checkers/exhaustive
+import ../checkers/fast_checker
+import ../checkers/proved_checker
 import ../queue/model { End, Sync }
 import ../queue/simulator { Operation, Simulator }
 import ../testing/samples
@@ -60,7 +60,7 @@ test "whatever a random run can show, it finds with no more preemptions" (seed: 
   model = plain.random_model(edit rng)
   for _ in 0..10 {
     run = samples.random_run(edit rng, model, 5)
-    if exhaustive.find_violation(model.capacity, [], run.history) is none { continue }
+    if proved_checker.find_violation(model.capacity, [], run.history) is none { continue }
     expect program_of(model, run.operations).fewest_preemptions(run.cost().preemptions) is not none
   }
 }
@@ -108,5 +108,5 @@ test "the steps of a long failure are found about as fast as the failure is" (
   var simulator = Simulator(model, 3, operations)
   for turn in program.first_failure(2).turns { simulator.step(turn) }
   expect simulator.history.size == operations.size
-  expect checker.check(model.capacity, simulator.history, :quick) is :violated
+  expect fast_checker.check(model.capacity, simulator.history, :quick) is :violated
 }

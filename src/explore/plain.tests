@@ -1,7 +1,7 @@
 // A slow version of `explore`, from the words of its rules. It runs each candidate on the
-// simulator, and has the exhaustive search judge it.
+// simulator, and has the proved checker judge it.
 import random
-import ../checkers/exhaustive
+import ../checkers/proved_checker
 import ../queue/history { Call }
 import ../queue/model { End, Model, Order, Sync }
 import ../queue/replay { Run }
@@ -26,7 +26,7 @@ pub fn first_failing_run(
 
 fn go_on(model: Model, threads: [Text], simulator: Simulator, preemptions_left: Int) -> Run? {
   if simulator.history.size == simulator.operations.size {
-    _ = try exhaustive.find_violation(model.capacity, [], simulator.history)
+    _ = try proved_checker.find_violation(model.capacity, [], simulator.history)
     return Run(threads, simulator)
   }
 

@@ -1,5 +1,5 @@
 import random
-import ../checkers/exhaustive
+import ../checkers/proved_checker
 import ../testing/samples
 import ./model { Order, Sync }
 
@@ -26,7 +26,7 @@ test "with one thread, every design is a plain queue" (
   model = Model { capacity: 2, enqueue, dequeue, counters_wrap_at: if wraps { 4 } else { none } }
   simulator = ran(model, calls.map(call => (Size(0), call)), [])
   expect simulator.history.map(entry => entry.call) == calls
-  expect exhaustive.find_violation(2, [], simulator.history) is none
+  expect proved_checker.find_violation(2, [], simulator.history) is none
 }
 
 test "two plain enqueues that overlap lose a value" {
@@ -75,5 +75,5 @@ test "the sound designs are linearizable in any interleaving" (seed: u64) {
   var rng = random.new(seed)
   model = ring(rng.between(1, 3), :lock, each(Sync.lock, :cas))
   run = samples.random_run(edit rng, model, 10)
-  expect exhaustive.find_violation(model.capacity, [], run.history) is none
+  expect proved_checker.find_violation(model.capacity, [], run.history) is none
 }

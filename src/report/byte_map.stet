@@ -1,5 +1,5 @@
 // The byte that `--bytes` writes for each value.
-import ../checkers/exhaustive { Violation, has_example }
+import ../checkers/proved_checker { Violation, has_example }
 import ../queue/history { Answer, Call, Entry, explains_before, holds_at, plain_items }
 import ../queue/simulator { Operation }
 

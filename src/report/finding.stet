@@ -1,5 +1,5 @@
 // What's reported: a schedule's text, and the fault that replaying that very text shows.
-import ../checkers/exhaustive { Violation, has_example, is_to_blame }
+import ../checkers/proved_checker { Violation, has_example, is_to_blame }
 import ../queue/history { is_unexplained }
 import ../queue/model { Model }
 import ../queue/replay { Run, has_same_turns, replay }
@@ -12,7 +12,7 @@ pub type Finding {
   pub readonly violation: Violation,
 }
 
-// Replays the text from scratch, and judges it without the workers' checker. Returns none if some
+// Replays the text from scratch, and judges it with the proved checker. Returns none if some
 // order explains its history.
 pub fn confirm(model: Model, schedule_text: Str) -> Finding? {
   claim if succeeds and result is some(finding) {
@@ -24,7 +24,7 @@ pub fn confirm(model: Model, schedule_text: Str) -> Finding? {
   }
 
   run = replay(model, schedule.parse(schedule_text))
-  violation = try exhaustive.find_violation(model.capacity, [], run.history)
+  violation = try proved_checker.find_violation(model.capacity, [], run.history)
   Finding { schedule_text, run, violation }
 }
 
@@ -56,7 +56,7 @@ pub fn Finding.in_bytes(self, model: Model, bytes: ByteMap) -> Finding? {
     panic("no step depends on a value")
   }
 
-  violation = try exhaustive.find_violation(model.capacity, [], run.history)
+  violation = try proved_checker.find_violation(model.capacity, [], run.history)
 
   // Bytes may allow more orders, so the search may have picked another for its example. The
   // original one is kept if it still shows that the same answer is wrong.

@@ -46,7 +46,7 @@ pub fn report(model: Model, smallest: Run, source: Source, in_bytes: Bool = fals
     panic("a run's own schedule can be read and replayed")
   }
 
-  found = confirmed else panic("the two checkers agree that the smallest schedule fails")
+  found = confirmed else panic("the proved checker agrees that the smallest schedule fails")
   if not found.run.is_same_as(smallest) { panic("a run's own schedule repeats it") }
 
   if not in_bytes { return checked_text(model, found, source, "") }

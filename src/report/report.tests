@@ -1,5 +1,5 @@
 import random
-import ../checkers/exhaustive
+import ../checkers/proved_checker
 import ../explore/plain
 import ../queue/model { End }
 import ../testing/samples { random_run, replay_text, unguarded }
@@ -55,7 +55,7 @@ test "any failing run's report reads back as that run" (seed: u64, enqueue: End,
   model = Model { capacity: 1, enqueue, dequeue, counters_wrap_at: each(none, 2) }
   for size in 0..10 {
     run = random_run(edit rng, model, size)
-    if exhaustive.find_violation(1, [], run.history) is none { continue }
+    if proved_checker.find_violation(1, [], run.history) is none { continue }
     reread = replay_text(model, report(model, run, :shrunk(run.cost(), Counts {})))
     expect reread.schedule().to_text() == run.schedule().to_text()
   }
@@ -147,16 +147,16 @@ test "with bytes, a report still fails, and has low bytes unless they would pass
     }
 
     run = replay_text(model, drawn.to_text())
-    violation = exhaustive.find_violation(model.capacity, [], run.history) else continue
+    violation = proved_checker.find_violation(model.capacity, [], run.history) else continue
     source = Source.shrunk(run.cost(), Counts {})
     printed = report(model, run, source, in_bytes: true)
     reread = replay_text(model, printed)
     expect with_low_bytes(printed) == printed
-    expect exhaustive.find_violation(model.capacity, [], reread.history) is not none
+    expect proved_checker.find_violation(model.capacity, [], reread.history) is not none
     expect reread.schedule().bursts == run.schedule().bursts
 
     low = replay_text(model, with_low_bytes(drawn.to_text()))
-    low_violation = exhaustive.find_violation(model.capacity, [], low.history)
+    low_violation = proved_checker.find_violation(model.capacity, [], low.history)
     changes = List.filled_by(size, at => Int(reread.operations[at] != low.operations[at])).sum()
     expect (changes > 0) == (low_violation is none)
     expect printed.count(" in place of ") == changes

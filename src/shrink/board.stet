@@ -3,26 +3,26 @@
 // Each best is smaller than the one before, so a worker names the best that it's working from by
 // its cost.
 import tasks
-import ../checkers/checker
+import ../checkers/fast_checker
 import ../queue/model { Model }
 import ../queue/replay { Cost, Run }
 
-// A run whose history the checker rejected. Only `judge` makes one.
+// A run whose history the fast checker rejected. Only `judge` makes one.
 pub type Counterexample { pub readonly run: Run, pub readonly cost: Cost }
   claim @cost == @run.cost()
 
 pub type Judgment = violated(Counterexample) | linearizable | undecided
 
-pub fn judge(model: Model, take run: Run, effort: checker.Effort) -> Judgment {
+pub fn judge(model: Model, take run: Run, effort: fast_checker.Effort) -> Judgment {
   claim if result is :violated(found) { found.run == old run }
-  claim match checker.check(model.capacity, (old run).history, effort) {
+  claim match fast_checker.check(model.capacity, (old run).history, effort) {
     :violated => result is :violated(_)
     :linearizable => result is :linearizable
     :undecided => result is :undecided
   }
 
   cost = run.cost()
-  match checker.check(model.capacity, run.history, effort) {
+  match fast_checker.check(model.capacity, run.history, effort) {
     :violated => :violated(Counterexample { run, cost })
     :linearizable => :linearizable
     :undecided => :undecided
@@ -35,7 +35,7 @@ spec fn is_smaller(new: Counterexample, best: Counterexample) -> Bool {
       and new.cost.preemptions < best.cost.preemptions)
 }
 
-// The candidates that were tried, and those of them that the checker gave up on.
+// The candidates that were tried, and those of them that the fast checker gave up on.
 pub data Counts { tried: Size = 0, undecided: Size = 0 }
 
 pub type Board {

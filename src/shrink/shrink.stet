@@ -95,7 +95,7 @@ fn try_moves(model: Model, base: Counterexample) {
 fn attempt(model: Model, base: Counterexample, move: Move) -> Counterexample? {
   claim if result is some(found) { comes_from(found.run, base.run) }
 
-  // A candidate that the checker gives up on is counted, and goes no further.
+  // A candidate that the fast checker gives up on is counted, and goes no further.
   claim Shared.count_tried.calls.size == 1
   claim if board.judge returned :undecided {
     result is none and Shared.count_undecided.calls.size == 1

@@ -1,6 +1,6 @@
 import random
 import system { FakeLog }
-import ../checkers/exhaustive
+import ../checkers/proved_checker
 import ../queue/model { End }
 import ../queue/replay { Cost, replay }
 import ../stress/stress
@@ -19,14 +19,14 @@ fn failing_start(seed: Int, size: Int) -> Counterexample {
 }
 
 fn is_failing(model: Model, run: Run) -> Bool {
-  exhaustive.find_violation(model.capacity, [], run.history) is not none
+  proved_checker.find_violation(model.capacity, [], run.history) is not none
 }
 
 fn moved(model: Model, run: Run, move: Move) -> Run {
   moves.apply(run, move).run(model, run.threads)
 }
 
-// A plain version of `slide_switches`, which the exhaustive search judges.
+// A plain version of `slide_switches`, which the proved checker judges.
 fn slid(model: Model, run: Run) -> Run {
   var latest = copy run, at = 0
   while at < latest.steps.size {
@@ -217,7 +217,7 @@ const early_claim = Model {
 
 // X and Y show a fault that's easy to see. Without them, the only fault is that C and D get the
 // next lap's values, and so seem to take 501 and then 500. The queue is full by then, and the
-// checker has to try each order of 31 pairs of values to see that.
+// fast checker has to try each order of 31 pairs of values to see that.
 fn easy_fault_then_hard_one() -> Counterexample {
   var text = "thread X: enqueue 900\nthread Y: dequeue\nrun X 3\nrun Y 4\nrun X 1\n"
   text.add("thread A: enqueue 500, enqueue 501\nrun A 8\n")

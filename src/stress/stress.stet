@@ -1,6 +1,6 @@
 // Records random runs of the modeled queue, to find one that's worth shrinking.
 import random
-import ../checkers/checker
+import ../checkers/fast_checker
 import ../queue/history { Call }
 import ../queue/model { Model }
 import ../queue/replay { Run }
@@ -11,25 +11,28 @@ import ../queue/simulator { Operation, Simulator }
 pub data Workload { producers: Size, consumers: Size, mixed: Size, operations: Size }
 
 // The first run whose history isn't linearizable, if any, and how many of the runs before it the
-// checker gave up on.
+// fast checker gave up on.
 pub data Outcome { failure: Run?, undecided_count: Size }
 
 pub fn find_failure(model: Model, workload: Workload, seed: Int, run_count: Int) -> Outcome {
   claim if result.failure is some(run) {
-    checker.check(model.capacity, run.history, :full) is :violated
+    fast_checker.check(model.capacity, run.history, :full) is :violated
   }
 
   var undecided_count = 0
   for index in 0..run_count {
     invariant if undecided_count == 0 {
       every earlier in 0..index {
-        checker.check(model.capacity, random_run(model, workload, seed, earlier).history, :full)
-          is :linearizable
+        fast_checker.check(
+          model.capacity,
+          random_run(model, workload, seed, earlier).history,
+          :full,
+        ) is :linearizable
       }
     }
 
     run = random_run(model, workload, seed, index)
-    match checker.check(model.capacity, run.history, :full) {
+    match fast_checker.check(model.capacity, run.history, :full) {
       :violated => return Outcome { failure: run, undecided_count }
       :undecided => undecided_count += 1
       :linearizable => {}

@@ -1,4 +1,4 @@
-// Histories for the tests of both checkers.
+// Histories for the tests of all three checkers.
 import random
 import ../queue/history { Answer, Call, Entry }
 

@@ -1,5 +1,6 @@
-// Follows the sequential orders that could explain a history while it's being made. Only what
-// matters to the rest of the run is kept, so histories that differ often have equal `Orders`.
+// The incremental checker follows the sequential orders that could explain a history while
+// `explore` is making it. Only what matters to the rest of the run is kept, so histories that
+// differ often have equal `Orders`.
 import ../queue/history { Answer, Call, plain_answer }
 
 // What an order leaves behind. It has placed every operation that has ended, and perhaps some that

@@ -1,6 +1,6 @@
-// Judges a history by trying every sequential order. That's slow if many operations overlap at
-// once, but it's proved to miss none, so it has the last word on the schedule that's reported.
-part proofs/exhaustive
+// The proved checker judges a history by trying every sequential order. That's slow if many
+// operations overlap at once, but it misses none, so it has the last word on every report.
+part proofs/proved_checker
 
 import ../queue/history {
   Answer, Call, Entry, explains, explains_before, holds_at, is_plain_answer, plain_answer,

@@ -1,5 +1,5 @@
-// Says whether a history is linearizable, quickly enough for long recordings and for every
-// candidate. It searches for a sequential order, but skips those that can't do better than another.
+// The fast checker says whether a history is linearizable, quickly enough for long recordings and
+// for every candidate of `shrink`. It isn't proved, and it may give up.
 import ../queue/history { Answer, Call, Entry }
 
 pub type Verdict = linearizable | violated | undecided

@@ -6,10 +6,10 @@ import ../shrink/moves
 import ../stress/stress
 import ../testing/histories { correct_history, dequeue, doubtful_history, enqueue }
 import ../testing/samples { random_run }
-import ./exhaustive
+import ./proved_checker
 
 fn expect_agreement(capacity: Int, history: [Entry]) {
-  violation = exhaustive.find_violation(capacity, [], history)
+  violation = proved_checker.find_violation(capacity, [], history)
   expect check(capacity, history, :quick)
     == if violation is none { :linearizable } else { :violated }
 
@@ -22,7 +22,7 @@ fn expect_agreement(capacity: Int, history: [Entry]) {
   }
 }
 
-test "it agrees with the exhaustive search on made-up histories" (seed: u64) {
+test "it agrees with the proved checker on made-up histories" (seed: u64) {
   var rng = random.new(seed)
   for _ in 0..20 {
     capacity = rng.between(1, 4)
@@ -31,13 +31,13 @@ test "it agrees with the exhaustive search on made-up histories" (seed: u64) {
 }
 
 // Nothing else checks a recording that this calls linearizable.
-test "it agrees with the exhaustive search on longer histories" (seed: u64) {
+test "it agrees with the proved checker on longer histories" (seed: u64) {
   var rng = random.new(seed)
   capacity = rng.between(1, 4)
   expect_agreement(capacity, doubtful_history(edit rng, capacity, 60))
 }
 
-test "it agrees with the exhaustive search on simulated runs" (
+test "it agrees with the proved checker on simulated runs" (
   seed: u64,
   tail_end: End,
   head_end: End,
@@ -63,7 +63,7 @@ fn with_few_values(edit rng: random.Rng, history: [Entry]) -> List<Entry> {
   entries
 }
 
-test "it agrees with the exhaustive search when there are few values" (
+test "it agrees with the proved checker when there are few values" (
   seed: u64,
   tail_end: End,
   head_end: End,

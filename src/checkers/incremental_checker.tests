@@ -1,7 +1,7 @@
 import random
 import ../queue/history { Entry }
 import ../testing/histories { dequeue, doubtful_history, enqueue }
-import ./exhaustive
+import ./proved_checker
 
 // Gives each entry a thread of its own, and ends them in order.
 fn follow(
@@ -27,12 +27,12 @@ fn follow(
   orders
 }
 
-test "some order is left exactly when the exhaustive search finds one" (seed: u64) {
+test "some order is left exactly when the proved checker finds one" (seed: u64) {
   var rng = random.new(seed)
   for capacity in 1..=3 {
     history = doubtful_history(edit rng, capacity, 9)
     orders = follow(capacity, history)
-    if exhaustive.find_violation(capacity, [], history) is none {
+    if proved_checker.find_violation(capacity, [], history) is none {
       expect orders is :possible(_)
     } else {
       expect orders is :impossible

@@ -1,5 +1,5 @@
 // How an order of all but one of the entries becomes an order of them all.
-part of exhaustive
+part of proved_checker
 
 proof fn rests_match(order: [Entry], entries: [Entry], at: Int) {
   require is_permutation(order, entries), 0 <= at < entries.size
