@@ -14,8 +14,9 @@ import ./queue/schedule { Schedule }
 import ./queue/subsequence { comes_from }
 import ./report/report { Source, report, stands_for }
 import ./shrink/board
-import ./shrink/shrink { WorkerCount, shrink }
+import ./shrink/shrink { shrink }
 import ./stress/stress
+import ./workers { WorkerCount }
 
 // Shrinks a thread interleaving that breaks a simulated queue's linearizability.
 type Command =

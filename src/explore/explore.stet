@@ -8,7 +8,7 @@ import ../queue/replay { Cost, Run }
 import ../queue/schedule { Schedule }
 import ../queue/simulator { Simulator }
 import ../queue/subsequence { is_from, keeps_order }
-import ../shrink/shrink { WorkerCount }
+import ../workers { WorkerCount }
 import ./chooser { Choice, Chooser }
 import ./interleavings { Program, Room }
 import ./listing { Listing }

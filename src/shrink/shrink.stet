@@ -5,10 +5,9 @@ import tasks
 import ../queue/model { Model }
 import ../queue/replay { Run }
 import ../queue/subsequence { comes_from, is_from, order_carries_over }
+import ../workers { WorkerCount }
 import ./board { Board, Counterexample, Counts }
 import ./moves { Move }
-
-pub type WorkerCount = Int where 1 <= it <= 256  // This is the most that `cores.each` can start.
 
 pub data Outcome { smallest: Run, candidates: Counts }
 
