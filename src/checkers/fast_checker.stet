@@ -38,27 +38,22 @@ const stays = 0
 
 type Effect = adds(Item) | removes(Item) | sees_full | sees_empty
 
-// An item that's added leaves no sooner than `leaves_from`, and no later than `leaves_by`.
-type Event {
-  effect: Effect,
-  started: Int,
-  ended: Int,
-  leaves_from: Int = 0,
-  leaves_by: Int = never_step,
-}
+type Event { effect: Effect, started: Int, ended: Int }
+
+// Every item in these events is below this.
+fn item_count(events: [Event]) -> Int { events.size + 1 }
 
 // Later than any step.
 const never_step = Int.max_value()
 
-// A value that's dequeued `count` times. One of those dequeues ran from `started` to `ended`.
-type Departure { item: Item, started: Int, ended: Int, count: Int = 0, enqueue_count: Int = 0 }
+// A value that's dequeued, with how often it leaves the queue and how often it enters.
+type Departure { item: Item, dequeue_count: Int = 0, enqueue_count: Int = 0 }
 
 fn find_departures(history: [Entry]) -> Map<Int, Departure> {
   var departures = Map<Int, Departure>()
   for at, entry in history {
     :value(value) = entry.answer else continue
-    first = Departure { item: at + 1, started: entry.started, ended: entry.ended }
-    departures.get_or_insert(value, first).count += 1
+    departures.get_or_insert(value, Departure { item: at + 1 }).dequeue_count += 1
   }
 
   for entry in history {
@@ -73,38 +68,28 @@ fn find_departures(history: [Entry]) -> Map<Int, Departure> {
 // the answers, or a value is dequeued more often than it's enqueued.
 fn to_events(history: [Entry]) -> List<Event>? {
   departures = find_departures(history)
-  if departures.any((_, departure) => departure.count > departure.enqueue_count) { return none }
+  for _, departure in departures {
+    if departure.dequeue_count > departure.enqueue_count { return none }
+  }
 
   var events = List<Event>()
   for entry in history {
-    var event = Event { effect: :sees_full, started: entry.started, ended: entry.ended }
-    match (entry.call, entry.answer) {
-      (:enqueue(value), :ok) => if departures.get(value) is some(departure) {
-        event.effect = :adds(departure.item)
-
-        // If a value is enqueued more than once, there's no telling which dequeue is whose.
-        if departure.enqueue_count == 1 {
-          event.leaves_from = departure.started
-          event.leaves_by = departure.ended
-        }
-      } else {
-        event.effect = :adds(stays)
-        event.leaves_from = never_step
-      }
-      (:enqueue(_), :full) => event.effect = :sees_full
-      (:dequeue, :value(value)) => {
-        departure = departures.get(value) else panic("each dequeued value has a departure")
-        event.effect = :removes(departure.item)
-      }
-      (:dequeue, :empty) => event.effect = :sees_empty
-      else => return none
-    }
-
-    events.push(event)
+    effect = try effect_of(entry, departures)
+    events.push(Event { effect, started: entry.started, ended: entry.ended })
   }
 
   events.sort_by_int(event => event.started)
   events
+}
+
+fn effect_of(entry: Entry, departures: Map<Int, Departure>) -> Effect? {
+  match (entry.call, entry.answer) {
+    (:enqueue(value), :ok) => :adds(departures.get(value)?.item else stays)
+    (:enqueue(_), :full) => :sees_full
+    (:dequeue, :value(value)) => :removes(departures[value].item)
+    (:dequeue, :empty) => :sees_empty
+    else => none
+  }
 }
 
 // Whether an event needs the queue to hold more items than it could by then, or fewer than it must.
@@ -141,20 +126,51 @@ fn Tally.maybe_before(self, event: Event) -> Int {
   @starts.partition_point(start => start <= event.ended)
 }
 
-// For each position in `events`, the least `leaves_by` from there on.
-fn soonest_leaves(events: [Event]) -> List<Int> {
-  var soonest = List.filled(events.size + 1, never_step)
-  for at, event in reverse events { soonest[at] = min(event.leaves_by, soonest[at + 1]) }
-  soonest
-}
-
 // Whether an item left before it was added, or before one that was surely ahead of it.
 fn has_overtaking(events: [Event]) -> Bool {
-  soonest = soonest_leaves(events)
+  exits = find_exits(events)
+  deadlines = soonest_deadlines(events, exits)
   events.any(event => {
+    :adds(item) = event.effect else return false
     first_behind = events.partition_point(other => other.started <= event.ended)
-    event.leaves_by < event.started or soonest[first_behind] < event.leaves_from
+    exits[item].latest < event.started or deadlines[first_behind] < exits[item].earliest
   })
+}
+
+// The steps between which an item leaves the queue.
+type Exit { earliest: Int, latest: Int }
+
+const unknown_exit = Exit { earliest: 0, latest: never_step }
+
+// By item.
+fn find_exits(events: [Event]) -> List<Exit> {
+  var exits = List.filled(item_count(events), unknown_exit)
+  for event in events {
+    :removes(item) = event.effect else continue
+    exits[item] = Exit { earliest: event.started, latest: event.ended }
+  }
+
+  // If an item is added more than once, there's no telling which removal is whose.
+  var is_added = List.filled(item_count(events), false)
+  for event in events {
+    :adds(item) = event.effect else continue
+    if is_added[item] { exits[item] = unknown_exit }
+    is_added[item] = true
+  }
+
+  exits[stays] = Exit { earliest: never_step, latest: never_step }
+  exits
+}
+
+// For each position in `events`, the first step by which an item added from there on has left.
+fn soonest_deadlines(events: [Event], exits: [Exit]) -> List<Int> {
+  var soonest = List.filled(events.size + 1, never_step)
+  for at, event in reverse events {
+    deadline = if event.effect is :adds(item) { exits[item].latest } else { never_step }
+    soonest[at] = min(deadline, soonest[at + 1])
+  }
+
+  soonest
 }
 
 // How far an order has got through some events. It has placed the first `seen` of them, apart from
@@ -217,7 +233,7 @@ fn Search.new(capacity: Int, events: [Event], removals: [Event], removal: Remova
     removal,
     next: Frontier(events),
     promised: Frontier(removals),
-    held_counts: List.filled(events.size + 1, 0),
+    held_counts: List.filled(item_count(events), 0),
   }
 }
 

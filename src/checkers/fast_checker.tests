@@ -113,6 +113,18 @@ test "a late fault is found without trying each order of a long queue" {
   expect check(120, long_queue_then(ending), :quick) == :violated
 }
 
+test "overtaking is seen without a search, unless the item that's overtaken is added twice" {
+  history = [
+    enqueue(1, :ok, 0, 0),
+    enqueue(2, :ok, 1, 1),
+    dequeue(:value(2), 2, 2),
+    dequeue(:value(1), 3, 3),
+    enqueue(1, :ok, 4, 4),
+  ]
+  (size, is_seen) = each((2, false), (3, true), (4, true), (5, false))
+  expect to_events(history[..size]) is some(events) and has_overtaking(events) == is_seen
+}
+
 test "so is an item that overtakes another, when each value is enqueued twice" {
   var ending = List<Entry>()
   for at, value in [500, 500, 501, 501] {
