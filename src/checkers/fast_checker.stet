@@ -6,7 +6,7 @@ import ../queue/history { Answer, Call, Entry }
 
 pub type Verdict = linearizable | violated | undecided
 
-// The search is exponential at worst, so it gives up once the dead ends that it remembers fill this
+// A search is exponential at worst, so it gives up once the dead ends that it remembers fill this
 // many words of memory, and some more for each event.
 pub table Effort | words: Int {
   quick          | 1 << 21
@@ -15,19 +15,27 @@ pub table Effort | words: Int {
 
 const words_per_event = 256
 
+// There are two stages, each of which has a cheap test and then searches. The first settles nearly
+// every history, so few pay for the second.
 pub fn check(capacity: Int, history: [Entry], effort: Effort) -> Verdict {
-  // A long queue can be in very many orders, and the last search has to try them all before it can
-  // say no. So cheaper tests, which every linearizable history passes, come first.
   events = to_events(history) else return :violated
+  verdict = check_briefly(capacity, events)
+  if verdict is :undecided { check_at_length(capacity, events, effort) } else { verdict }
+}
+
+// Most histories meet so few dead ends that one word for each event is enough.
+fn check_briefly(capacity: Int, events: [Event]) -> Verdict {
   if has_overtaking(events) { return :violated }
-  removals = events.filter(event => event.effect is :removes(_))
+  Search(capacity, events, :oldest_item).run(words: events.size)
+}
 
-  // Most histories meet so few dead ends that they need no more of those tests.
-  at_a_glance = Search(capacity, events, removals, :oldest_item).run(events.size)
-  if at_a_glance is not :undecided { return at_a_glance }
-
+fn check_at_length(capacity: Int, events: [Event], effort: Effort) -> Verdict {
   if has_wrong_size(capacity, events) { return :violated }
+
+  // The items of a long queue can be in very many orders, and the `:oldest_item` search has to try
+  // them all before it can say no. The `:any_item` one needn't tell them apart, so it can find a
+  // fault where the other would give up. Its rule is looser, so only its "no" counts.
   words = effort.words + words_per_event * events.size
-  if Search(capacity, events, removals, :any_item).run(words) is :violated { return :violated }
-  Search(capacity, events, removals, :oldest_item).run(words)
+  if Search(capacity, events, :any_item).run(words) is :violated { return :violated }
+  Search(capacity, events, :oldest_item).run(words)
 }

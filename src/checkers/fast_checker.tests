@@ -16,9 +16,8 @@ fn expect_agreement(capacity: Int, history: [Entry]) {
   // A short history seldom gets as far as these.
   if violation is none {
     events = to_events(history) else panic("the history is linearizable")
-    removals = events.filter(event => event.effect is :removes(_))
     expect not has_wrong_size(capacity, events)
-    expect Search(capacity, events, removals, :any_item).run(Effort.quick.words) is :linearizable
+    expect Search(capacity, events, :any_item).run(Effort.quick.words) is :linearizable
   }
 }
 

@@ -26,8 +26,8 @@ fn Frontier.place(edit self, events: [Event], event: Size) {
   @open_more(events)
 }
 
-// Which item a dequeue may take.
-type Removal = oldest_item | any_item
+// Which of the items in the queue a dequeue may take. A real queue only gives the oldest.
+type DequeueRule = oldest_item | any_item
 
 // An order that's being built.
 //
@@ -37,8 +37,8 @@ type Removal = oldest_item | any_item
 type Search {
   capacity: Int,
   events: [Event],
-  removals: [Event],
-  removal: Removal,
+  removals: List<Event>,  // The events that remove an item.
+  rule: DequeueRule,
   next: Frontier,      // Of `events`.
   promised: Frontier,  // Of `removals`.
   placed: List<Size> = [],
@@ -53,14 +53,16 @@ type Fork { next: Frontier, promised: Frontier, placed_count: Size, choices: Lis
 // All that decides how an order can go on.
 type Position { next: Frontier, promised: Frontier, items: List<Item> }
 
-fn Search.new(capacity: Int, events: [Event], removals: [Event], removal: Removal) -> Search {
+fn Search.new(capacity: Int, events: [Event], rule: DequeueRule) -> Search {
+  removals = events.filter(event => event.effect is :removes(_))
+  promised = Frontier(removals)
   Search {
     capacity,
     events,
     removals,
-    removal,
+    rule,
     next: Frontier(events),
-    promised: Frontier(removals),
+    promised,
     held_counts: List.filled(item_count(events), 0),
   }
 }
@@ -99,7 +101,7 @@ fn Search.run(take self, words: Int) -> Verdict {
 
 // If any item may be taken, their order doesn't matter, and the frontiers say which they are.
 fn Search.position(self) -> Position {
-  items = if @removal is :oldest_item { @added[@removed_count..] } else { [] }
+  items = if @rule is :oldest_item { @added[@removed_count..] } else { [] }
   Position { next: @next, promised: @promised, items }
 }
 
@@ -129,7 +131,7 @@ fn Search.list_choices(self, edit choices: List<Size>) {
     fits = match effect {
       :adds(item) => size < @capacity and (@promised.open.is_empty() or @taker(item) is not none)
       :removes(item) =>
-        @held_counts[item] > 0 and (@removal is :any_item or @added[@removed_count] == item)
+        @held_counts[item] > 0 and (@rule is :any_item or @added[@removed_count] == item)
       :sees_full => size == @capacity
       :sees_empty => size == 0
     }
