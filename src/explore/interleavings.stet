@@ -262,7 +262,7 @@ type Fork { state: State, costs: Costs, tried: Size = 0 }
 // one that has the earlier thread wherever they first differ. It tries them in that order.
 pub fn Program.first_failure(self, preemptions: Int) -> Interleaving {
   var path: List<Fork> = [Fork { state: @start(), costs: List.filled(@calls.size, 0) }]
-  var seen = Layer {}
+  var visited = Visited.remembered(Visits {})
   loop {
     edit fork = path.last() else panic("an interleaving fails with this many preemptions")
     if fork.tried == @calls.size {
@@ -280,29 +280,46 @@ pub fn Program.first_failure(self, preemptions: Int) -> Interleaving {
 
     state = @after(copy fork.state, thread)
     costs = @costs_after(state, thread, cost)
-    if state.has_failed() or @is_worth_trying(state, costs, preemptions, edit seen) {
+    if state.has_failed() or @is_worth_trying(state, costs, preemptions, edit visited) {
       path.push(Fork { state, costs })
     }
   }
 }
 
-// A state that has been seen at no higher costs led to no failure. Once there's no room to remember
-// more, each takes a search of its own.
-fn Program.is_worth_trying(self, state: State, costs: Costs, limit: Int, edit seen: Layer) -> Bool {
-  if seen.bytes >= @room.state_bytes {
-    seen.costs = Map()
-    return @search(state, costs, limit) is not none
+// Without room to remember the states that it has visited, each takes a search of its own.
+fn Program.is_worth_trying(
+  self,
+  state: State,
+  costs: Costs,
+  limit: Int,
+  edit visited: Visited,
+) -> Bool {
+  if visited is :remembered(visits) and visits.bytes >= @room.state_bytes { visited = :out_of_room }
+  match edit visited {
+    :remembered(visits) => visits.add(state, costs)
+    :out_of_room => @search(state, costs, limit) is not none
   }
-
-  if seen.costs.get(state) is some(known) and not is_ever_lower(costs, known) { return false }
-  seen.add(self, state, costs)
-  true
 }
 
-fn is_ever_lower(costs: Costs, known: Costs) -> Bool {
-  for thread, cost in costs {
-    if cost < known[thread] { return true }
+type Visited = remembered(Visits) | out_of_room
+
+// The states that have been tried, at their lowest costs, and the memory that they take.
+type Visits { states: Map<State, Costs> = Map(), bytes: Int = 0 }
+
+// Returns false if the state has been tried at no higher costs, and so leads to no failure.
+fn Visits.add(edit self, state: State, costs: Costs) -> Bool {
+  edit known = @states.get(state) else {
+    @bytes += memory_size(state)
+    @states.put(state, costs)
+    return true
   }
 
-  false
+  var is_lower = false
+  for thread, cost in costs {
+    if cost >= known[thread] { continue }
+    known[thread] = cost
+    is_lower = true
+  }
+
+  is_lower
 }
