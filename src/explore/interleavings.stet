@@ -53,7 +53,7 @@ type State { memory: Memory, places: List<Place>, orders: Orders }
 fn State.has_failed(self) -> Bool { @orders is not :possible(_) }
 
 // For each thread, the fewest preemptions with which a run can be in a state and go on with it.
-type Costs = List<Int>
+type PreemptionsByThread = List<Int>
 
 fn Program.start(self) -> State {
   places = List.filled(@calls.size, Place {})
@@ -93,13 +93,14 @@ fn Program.calls_under_way(self, state: State) -> List<Call?> {
   })
 }
 
-// `thread` has just taken a step to `state`, in a run with `cost` preemptions.
-fn Program.costs_after(self, state: State, thread: Size, cost: Int) -> Costs {
-  claim @are_costs_after(state, thread, cost, result)
+// `thread` has just taken a step to `state`, in a run with `spent` preemptions.
+fn Program.preemptions_after(self, state: State, thread: Size, spent: Int) -> PreemptionsByThread {
+  claim @are_preemptions_after(state, thread, spent, result)
 
-  var costs = List.filled(@calls.size, if @can_run(state, thread) { cost + 1 } else { cost })
-  costs[thread] = cost
-  costs
+  var preemptions =
+    List.filled(@calls.size, if @can_run(state, thread) { spent + 1 } else { spent })
+  preemptions[thread] = spent
+  preemptions
 }
 
 // Returns none if no interleaving fails with `limit` preemptions or fewer.
@@ -145,30 +146,30 @@ spec fn Program.may_step(self, state: State, thread: Size) -> Bool {
 spec fn is_within(fewest: Int?, most: Int) -> Bool { fewest is some(found) and found <= most }
 
 // A state that has yet to be followed, `steps` from where the search began.
-type Lead { state: State, costs: Costs, steps: Size }
+type Lead { state: State, preemptions: PreemptionsByThread, steps: Size }
 
 // The states that some leads reach in one step.
-type Layer { costs: Map<State, Costs> = Map(), bytes: Int = 0 }
+type Layer { states: Map<State, PreemptionsByThread> = Map(), bytes: Int = 0 }
 
-fn Program.search(self, state: State, costs: Costs, limit: Int) -> Int? {
+fn Program.search(self, state: State, preemptions: PreemptionsByThread, limit: Int) -> Int? {
   claim every most: Int {
-    if most <= limit and not is_within(result, most) { @is_safe(state, costs, most) }
+    if most <= limit and not is_within(result, most) { @is_safe(state, preemptions, most) }
   }
 
-  var leads: List<Lead> = [Lead { state, costs, steps: 0 }], lead_bytes = memory_size(state)
+  var leads: List<Lead> = [Lead { state, preemptions, steps: 0 }], lead_bytes = memory_size(state)
   var fewest: Int? = none
   while leads.last()?.steps is some(steps) {
     // If the next states don't all fit, the leads that are left wait until those have been followed
     // to the end. Each layer leaves some room for the ones after it.
     var next = Layer {}
     while leads.last()?.steps == steps
-        and (next.costs.is_empty() or next.bytes < (@room.state_bytes - lead_bytes) / 3 * 2) {
+        and (next.states.is_empty() or next.bytes < (@room.state_bytes - lead_bytes) / 3 * 2) {
       invariant every most: Int {
         if most <= limit
             and not is_within(fewest, most)
             and @are_safe(leads, most)
             and next.is_safe(self, most) {
-          @is_safe(state, costs, most)
+          @is_safe(state, preemptions, most)
         }
       }
 
@@ -184,13 +185,13 @@ fn Program.search(self, state: State, costs: Costs, limit: Int) -> Int? {
   fewest
 }
 
-// Has each thread that can run take a step from the lead, unless that costs too much.
+// Has each thread that can run step from the lead, unless it needs too many preemptions.
 fn Program.follow(self, lead: Lead, limit: Int, edit next: Layer, edit fewest: Int?) {
   claim every most: Int {
     if most <= limit and not is_within(fewest, most) and next.is_safe(self, most) {
       not is_within(old fewest, most)
         and (old next).is_safe(self, most)
-        and @is_safe(lead.state, lead.costs, most)
+        and @is_safe(lead.state, lead.preemptions, most)
     }
   }
 
@@ -200,41 +201,47 @@ fn Program.follow(self, lead: Lead, limit: Int, edit next: Layer, edit fewest: I
         not is_within(old fewest, most)
           and (old next).is_safe(self, most)
           and every done in 0..thread {
-            lead.costs.get(done) is some(cost) and @is_safe_step(lead.state, done, most - cost)
+            lead.preemptions.get(done) is some(spent)
+              and @is_safe_step(lead.state, done, most - spent)
           }
       }
     }
 
-    cost = lead.costs[thread]
-    if cost > limit or not @can_run(lead.state, thread) { continue }
-    if fewest is some(known) and known <= cost { continue }
+    spent = lead.preemptions[thread]
+    if spent > limit or not @can_run(lead.state, thread) { continue }
+    if fewest is some(known) and known <= spent { continue }
 
     reached = @after(copy lead.state, thread)
     if reached.has_failed() {
-      fewest = cost
+      fewest = spent
     } else {
-      costs = @costs_after(reached, thread, cost)
-      proof step_is_safe(self, lead.state, thread, cost, reached, costs)
-      next.add(self, reached, costs)
+      preemptions = @preemptions_after(reached, thread, spent)
+      proof step_is_safe(self, lead.state, thread, spent, reached, preemptions)
+      next.add(self, reached, preemptions)
     }
   }
 }
 
-fn Layer.add(edit self, program: Program, take state: State, take costs: Costs) {
+fn Layer.add(
+  edit self,
+  program: Program,
+  take state: State,
+  take preemptions: PreemptionsByThread,
+) {
   claim every most: Int {
     if @is_safe(program, most) {
-      (old self).is_safe(program, most) and program.is_safe(old state, old costs, most)
+      (old self).is_safe(program, most) and program.is_safe(old state, old preemptions, most)
     }
   }
 
-  if edit @costs.get(state) is some(known) {
+  if edit @states.get(state) is some(known) {
     spec before = copy known
-    for thread, edit least in known { least = min(least, costs[thread]) }
-    proof lower_costs_cover(program, state, known, before)
-    proof lower_costs_cover(program, state, known, costs)
+    for thread, edit least in known { least = min(least, preemptions[thread]) }
+    proof lower_counts_cover(program, state, known, before)
+    proof lower_counts_cover(program, state, known, preemptions)
   } else {
     @bytes += memory_size(state)
-    @costs.put(state, costs)
+    @states.put(state, preemptions)
   }
 }
 
@@ -245,7 +252,8 @@ fn Layer.move_to(take self, program: Program, edit leads: List<Lead>, steps: Siz
     }
   }
 
-  leads.append(@costs.into_list().map(((state, costs)) => Lead { state, costs, steps }))
+  leads.append(@states.into_list()
+    .map(((state, preemptions)) => Lead { state, preemptions, steps }))
 }
 
 fn memory_size(state: State) -> Int {
@@ -256,12 +264,12 @@ fn memory_size(state: State) -> Int {
 pub data Interleaving { turns: List<Size>, is_decided: Bool }
 
 // A state on the way to a failure, and how many of the threads have been tried from it.
-type Fork { state: State, costs: Costs, tried: Size = 0 }
+type Fork { state: State, preemptions: PreemptionsByThread, tried: Size = 0 }
 
-// Of the interleavings that fail with this many preemptions, which must be the fewest, returns the
+// Of the interleavings that fail with `limit` preemptions, which must be the fewest, returns the
 // one that has the earlier thread wherever they first differ. It tries them in that order.
-pub fn Program.first_failure(self, preemptions: Int) -> Interleaving {
-  var path: List<Fork> = [Fork { state: @start(), costs: List.filled(@calls.size, 0) }]
+pub fn Program.first_failure(self, limit: Int) -> Interleaving {
+  var path: List<Fork> = [Fork { state: @start(), preemptions: List.filled(@calls.size, 0) }]
   var visited = Visited.remembered(Visits {})
   loop {
     edit fork = path.last() else panic("an interleaving fails with this many preemptions")
@@ -275,13 +283,13 @@ pub fn Program.first_failure(self, preemptions: Int) -> Interleaving {
 
     thread = fork.tried
     fork.tried += 1
-    cost = fork.costs[thread]
-    if cost > preemptions or not @can_run(fork.state, thread) { continue }
+    spent = fork.preemptions[thread]
+    if spent > limit or not @can_run(fork.state, thread) { continue }
 
     state = @after(copy fork.state, thread)
-    costs = @costs_after(state, thread, cost)
-    if state.has_failed() or @is_worth_trying(state, costs, preemptions, edit visited) {
-      path.push(Fork { state, costs })
+    preemptions = @preemptions_after(state, thread, spent)
+    if state.has_failed() or @is_worth_trying(state, preemptions, limit, edit visited) {
+      path.push(Fork { state, preemptions })
     }
   }
 }
@@ -290,34 +298,34 @@ pub fn Program.first_failure(self, preemptions: Int) -> Interleaving {
 fn Program.is_worth_trying(
   self,
   state: State,
-  costs: Costs,
+  preemptions: PreemptionsByThread,
   limit: Int,
   edit visited: Visited,
 ) -> Bool {
   if visited is :remembered(visits) and visits.bytes >= @room.state_bytes { visited = :out_of_room }
   match edit visited {
-    :remembered(visits) => visits.add(state, costs)
-    :out_of_room => @search(state, costs, limit) is not none
+    :remembered(visits) => visits.add(state, preemptions)
+    :out_of_room => @search(state, preemptions, limit) is not none
   }
 }
 
 type Visited = remembered(Visits) | out_of_room
 
-// The states that have been tried, at their lowest costs, and the memory that they take.
-type Visits { states: Map<State, Costs> = Map(), bytes: Int = 0 }
+// The states that have been tried, with their fewest preemptions, and the memory that they take.
+type Visits { states: Map<State, PreemptionsByThread> = Map(), bytes: Int = 0 }
 
-// Returns false if the state has been tried at no higher costs, and so leads to no failure.
-fn Visits.add(edit self, state: State, costs: Costs) -> Bool {
+// Returns false if the state has been tried with no more preemptions, and so leads to no failure.
+fn Visits.add(edit self, state: State, preemptions: PreemptionsByThread) -> Bool {
   edit known = @states.get(state) else {
     @bytes += memory_size(state)
-    @states.put(state, costs)
+    @states.put(state, preemptions)
     return true
   }
 
   var is_lower = false
-  for thread, cost in costs {
-    if cost >= known[thread] { continue }
-    known[thread] = cost
+  for thread, spent in preemptions {
+    if spent >= known[thread] { continue }
+    known[thread] = spent
     is_lower = true
   }
 

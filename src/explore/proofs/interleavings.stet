@@ -8,24 +8,30 @@ spec fn Program.is_safe_step(self, state: State, thread: Int, most: Int) -> Bool
   }
 }
 
-// The same of every thread, where `most` includes what it cost to get here.
-spec fn Program.is_safe(self, state: State, costs: [Int], most: Int) -> Bool {
+// The same of every thread, where `most` includes the preemptions that it took to get here.
+spec fn Program.is_safe(self, state: State, preemptions: [Int], most: Int) -> Bool {
   every thread in 0..@calls.size {
-    costs.get(thread) is some(cost) and @is_safe_step(state, thread, most - cost)
+    preemptions.get(thread) is some(spent) and @is_safe_step(state, thread, most - spent)
   }
 }
 
 spec fn Program.are_safe(self, leads: [Lead], most: Int) -> Bool {
-  every lead in leads { @is_safe(lead.state, lead.costs, most) }
+  every lead in leads { @is_safe(lead.state, lead.preemptions, most) }
 }
 
 spec fn Layer.is_safe(self, program: Program, most: Int) -> Bool {
-  every state, costs in @costs { program.is_safe(state, costs, most) }
+  every state, preemptions in @states { program.is_safe(state, preemptions, most) }
 }
 
-spec fn Program.are_costs_after(self, state: State, thread: Size, cost: Int, costs: [Int]) -> Bool {
-  costs.size == @calls.size and every next, new in costs {
-    new == if next != thread and @may_step(state, thread) { cost + 1 } else { cost }
+spec fn Program.are_preemptions_after(
+  self,
+  state: State,
+  thread: Size,
+  spent: Int,
+  preemptions: [Int],
+) -> Bool {
+  preemptions.size == @calls.size and every next, new in preemptions {
+    new == if next != thread and @may_step(state, thread) { spent + 1 } else { spent }
   }
 }
 
@@ -33,21 +39,24 @@ proof fn step_is_safe(
   program: Program,
   state: State,
   thread: Size,
-  cost: Int,
+  spent: Int,
   reached: State,
-  costs: [Int],
+  preemptions: [Int],
 ) {
   require program.stepped(state, thread) == reached
-  require not reached.has_failed(), program.are_costs_after(reached, thread, cost, costs)
+  require not reached.has_failed(),
+    program.are_preemptions_after(reached, thread, spent, preemptions)
   claim every most: Int {
-    if program.is_safe(reached, costs, most) { program.is_safe_step(state, thread, most - cost) }
+    if program.is_safe(reached, preemptions, most) {
+      program.is_safe_step(state, thread, most - spent)
+    }
   } by {
     prove every turns: List<Size> {
-      if turns.first() == thread { not program.fails_with(state, turns, most - cost) }
+      if turns.first() == thread { not program.fails_with(state, turns, most - spent) }
     } by {
-      prove if turns.size > 1 and turns[1] < costs.size {
-        program.is_safe_step(reached, turns[1], most - costs[turns[1]])
-          and not program.fails_with(reached, turns[1..], most - costs[turns[1]])
+      prove if turns.size > 1 and turns[1] < preemptions.size {
+        program.is_safe_step(reached, turns[1], most - preemptions[turns[1]])
+          and not program.fails_with(reached, turns[1..], most - preemptions[turns[1]])
       }
     }
   }
@@ -64,8 +73,8 @@ proof fn more_preemptions_fail_too(
   claim if program.fails_with(state, turns, fewer) { program.fails_with(state, turns, more) }
 
   if turns.size > 1 and program.stepped(state, turns[0]) is some(reached) {
-    cost = if turns[1] != turns[0] and program.may_step(reached, turns[0]) { 1 } else { 0 }
-    more_preemptions_fail_too(program, reached, turns[1..], fewer - cost, more - cost)
+    spent = if turns[1] != turns[0] and program.may_step(reached, turns[0]) { 1 } else { 0 }
+    more_preemptions_fail_too(program, reached, turns[1..], fewer - spent, more - spent)
   }
 }
 
@@ -89,8 +98,8 @@ proof fn fewer_preemptions_are_safe(
   }
 }
 
-proof fn lower_costs_cover(program: Program, state: State, lower: [Int], higher: [Int]) {
-  require lower.size <= higher.size, every thread, cost in lower { cost <= higher[thread] }
+proof fn lower_counts_cover(program: Program, state: State, lower: [Int], higher: [Int]) {
+  require lower.size <= higher.size, every thread, spent in lower { spent <= higher[thread] }
   claim every most: Int {
     if program.is_safe(state, lower, most) { program.is_safe(state, higher, most) }
   } by {
