@@ -60,13 +60,17 @@ pub fn Orders.after(
 }
 
 // Drops each ending that another can still become, by placing a call that's under way. Otherwise
-// the orders would depend on which calls had begun by the time that thread `ended` finished its
-// own.
-fn drop_early(edit endings: List<Ending>, capacity: Int, under_way: [Call?], ended: Size) {
+// the orders would depend on which calls had begun by the time that `finished_thread`'s ended.
+fn drop_early(
+  edit endings: List<Ending>,
+  capacity: Int,
+  under_way: [Call?],
+  finished_thread: Size,
+) {
   var early = Set<Ending>()
   for ending in endings {
     for thread, begun in under_way {
-      if thread != ended and begun is some(call) and ending.owed[thread] is none {
+      if thread != finished_thread and begun is some(call) and ending.owed[thread] is none {
         early.put(ending.placed(capacity, thread, call))
       }
     }
@@ -87,6 +91,7 @@ fn sort_key(owed: Answer?) -> (Int, Int) {
 }
 
 fn Ending.placed(take self, capacity: Int, thread: Size, call: Call) -> Ending {
+  // The unseen items aren't in `items`, but they still take up room in the queue.
   answer = plain_answer(capacity - @unseen_count, @items, call)
   if call is :dequeue { @dequeues_left -= 1 }
   match (call, answer) {
