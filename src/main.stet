@@ -70,37 +70,29 @@ fn read_model(file: cli.File) -> Model {
   model.parse(source) catch e { fail Failure.bad_input("{file.path()}: {e}") }
 }
 
-// Returns it with the number of operations that its first line gives, if any.
-fn read_schedule(file: cli.File) -> (Schedule, Int?) {
-  text = io.read_text(file.path()) catch e { fail Failure.bad_input("{e}") }
-  recorded = schedule.parse(text) catch e {
+fn read_text(file: cli.File) -> Text {
+  io.read_text(file.path()) catch e { fail Failure.bad_input("{e}") }
+}
+
+fn parse_schedule(text: Str, file: cli.File) -> Schedule {
+  schedule.parse(text) catch e {
     fail Failure.bad_input("{file.path()}: line {e.line_number}: {e.problem.message}")
   }
-
-  (recorded, schedule.stated_operations(text))
 }
 
 fn refuse_if_empty(recorded: Schedule, file: cli.File) {
   if recorded.operations.is_empty() { fail Failure.bad_input("{file.path()} has no operations") }
 }
 
-fn refuse_if_cut_short(recorded: Schedule, stated: Int?, file: cli.File) {
-  count = recorded.operations.size
-  if stated is some(whole) and count < whole {
-    fail Failure.bad_input(
-      "{file.path()} has {count.with_commas()} of the {whole.with_commas()} operations "
-        + "that its first line gives"
-    )
-  }
-}
+// A file's run, with a message for the user if the file stops before the run does.
+type Recording { run: Run, early_stop: Text? }
 
-// Returns the file's run, with a message for the user if the file stops before the run does.
-fn read_recording(model: Model, file: cli.File) -> (Run, Text?) {
+fn read_for_shrink(model: Model, file: cli.File) -> Recording {
   claim if succeeds {
-    last io.read_text returned source and result.0 == replay(model, schedule.parse(source))
+    last io.read_text returned source and result.run == replay(model, schedule.parse(source))
   }
 
-  (recorded, _) = read_schedule(file)
+  recorded = parse_schedule(read_text(file), file)
   run = replay(model, recorded) catch e {
     fail Failure.bad_input(
       "{file.path()} doesn't fit the model: at step {e.step_number}, {e.thread} {e.obstacle.message}"
@@ -109,7 +101,23 @@ fn read_recording(model: Model, file: cli.File) -> (Run, Text?) {
 
   refuse_if_empty(recorded, file)
   early_stop = find_early_stop(recorded, run).map(stop => "{file.path()} {stop}")
-  (run, early_stop)
+  Recording { run, early_stop }
+}
+
+fn read_for_explore(file: cli.File) -> Schedule {
+  text = read_text(file)
+  recorded = parse_schedule(text, file)
+  refuse_if_empty(recorded, file)
+
+  count = recorded.operations.size
+  if schedule.stated_operations(text) is some(stated) and count < stated {
+    fail Failure.bad_input(
+      "{file.path()} has {count.with_commas()} of the {stated.with_commas()} operations "
+        + "that its first line gives"
+    )
+  }
+
+  recorded
 }
 
 fn report_or_refuse(model: Model, smallest: Run, source: Source, in_bytes: Bool) -> Text {
@@ -255,15 +263,12 @@ fn run_command_line(command: Command) {
   output = match command {
     :shrink(model_file, schedule_file, options) => {
       model = read_model(model_file)
-      (recorded, early_stop) = read_recording(model, schedule_file)
-      run_shrink(model, recorded, early_stop, options)
+      Recording { run, early_stop } = read_for_shrink(model, schedule_file)
+      run_shrink(model, run, early_stop, options)
     }
     :explore(model_file, schedule_file, options) => {
       model = read_model(model_file)
-      (recorded, stated) = read_schedule(schedule_file)
-      refuse_if_empty(recorded, schedule_file)
-      refuse_if_cut_short(recorded, stated, schedule_file)
-      run_explore(model, recorded, options)
+      run_explore(model, read_for_explore(schedule_file), options)
     }
     :stress(model_file, options) => run_stress(read_model(model_file), options)
   }
