@@ -206,18 +206,18 @@ fn run_stress(model: Model, options: StressOptions) -> Text {
     }
   }
 
-  outcome = stress.find_failure(model, options.workload(), options.seed, options.runs)
-  run = outcome.failure else {
-    if outcome.undecided_count > 0 {
-      undecided = outcome.undecided_count.with_noun("run", "runs")
-      fail Failure.undecided("no failure found, but {undecided} couldn't be decided")
+  match stress.find_failure(model, options.workload(), options.seed, options.runs) {
+    :first_failing(run) => {
+      heading = schedule.heading(run.operations.size, run.cost().preemptions, run.steps.size)
+      "{heading}\n{run.schedule().to_text()}"
     }
-
-    fail Failure.nothing_fails("no failure in {options.runs.with_noun("run", "runs")}")
+    :nothing_fails =>
+      fail Failure.nothing_fails("no failure in {options.runs.with_noun("run", "runs")}")
+    :undecided(count) => {
+      runs = count.with_noun("run", "runs")
+      fail Failure.undecided("no failure found, but {runs} couldn't be decided")
+    }
   }
-
-  heading = schedule.heading(run.operations.size, run.cost().preemptions, run.steps.size)
-  "{heading}\n{run.schedule().to_text()}"
 }
 
 fn run_command_line(command: Command) {

@@ -158,7 +158,8 @@ test "large candidates that fill a long queue with overlapping enqueues are deci
   }
 
   workload = stress.Workload { producers: 4, consumers: 4, mixed: 0, operations: 250 }
-  run = stress.find_failure(model, workload, 2, 100).failure else panic("this design is faulty")
+  :first_failing(run) =
+    stress.find_failure(model, workload, 2, 100) else panic("this design is faulty")
   for move in moves.list_moves(run)[..24] {
     expect check(64, moves.apply(run, move).run(model, run.threads).history, :quick) != :undecided
   }

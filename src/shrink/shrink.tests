@@ -61,7 +61,7 @@ test "what's left still fails, and no move makes it smaller" (seed: Int) {
 // Returns none if the design is sound, or its fault doesn't turn up.
 fn stressed_start(model: Model, seed: Int, run_count: Int) -> Counterexample? {
   workload = stress.Workload { producers: 2, consumers: 2, mixed: 1, operations: 5 }
-  run = try stress.find_failure(model, workload, seed, run_count).failure
+  :first_failing(run) = stress.find_failure(model, workload, seed, run_count) else return none
   :violated(start) = board.judge(model, run, :full) else panic("stress found it to fail")
   start
 }
@@ -152,8 +152,8 @@ fn slide_from(model: Model, start: Counterexample) -> Counterexample {
 test "of the ways in which a long recording fails, a short one is kept" {
   model = Model { capacity: 64, enqueue: End { sync: :plain }, dequeue: End { sync: :lock } }
   workload = stress.Workload { producers: 2, consumers: 2, mixed: 0, operations: 250 }
-  run = stress.find_failure(model, workload, each(0..3), 100).failure
-    else panic("this design is faulty")
+  :first_failing(run) =
+    stress.find_failure(model, workload, each(0..3), 100) else panic("this design is faulty")
   :violated(start) = board.judge(model, run, :full) else panic("stress found it to fail")
   expect shrink(model, start, 1).smallest.cost().operations <= 4
 }

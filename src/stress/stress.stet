@@ -10,12 +10,11 @@ import ../queue/simulator { Operation, Simulator }
 // thread makes `operations` calls.
 pub data Workload { producers: Size, consumers: Size, mixed: Size, operations: Size }
 
-// The first run whose history isn't linearizable, if any, and how many of the runs before it the
-// fast checker gave up on.
-pub data Outcome { failure: Run?, undecided_count: Size }
+// `undecided` means that no run fails, but the fast checker gave up on this many.
+pub type Outcome = first_failing(Run) | nothing_fails | undecided(count: Size)
 
 pub fn find_failure(model: Model, workload: Workload, seed: Int, run_count: Int) -> Outcome {
-  claim if result.failure is some(run) {
+  claim if result is :first_failing(run) {
     fast_checker.check(model.capacity, run.history, :full) is :violated
   }
 
@@ -33,13 +32,13 @@ pub fn find_failure(model: Model, workload: Workload, seed: Int, run_count: Int)
 
     run = random_run(model, workload, seed, index)
     match fast_checker.check(model.capacity, run.history, :full) {
-      :violated => return Outcome { failure: run, undecided_count }
+      :violated => return :first_failing(run)
       :undecided => undecided_count += 1
       :linearizable => {}
     }
   }
 
-  Outcome { failure: none, undecided_count }
+  if undecided_count == 0 { :nothing_fails } else { :undecided(undecided_count) }
 }
 
 table Role | prefix: Str | enqueue_share: F64 {
