@@ -2,9 +2,10 @@
 // round for each number of operations, in which the workers share out the shapes.
 import cores
 import logging
+import ../queue/cost { Cost }
 import ../queue/history { Call }
 import ../queue/model { Model }
-import ../queue/replay { Cost, Run }
+import ../queue/replay { Run }
 import ../queue/schedule { Schedule }
 import ../queue/simulator { Simulator }
 import ../queue/subsequence { is_from, keeps_order }

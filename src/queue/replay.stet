@@ -1,24 +1,11 @@
 // Replays a schedule against the simulated queue, and measures the run that it gives.
+import ./cost { Cost }
 import ./history { Entry }
 import ./model { Model }
 import ./schedule { Burst, Schedule }
 import ./simulator {
   Operation, Simulator, Step, calls_listed, calls_made, could_have_continued, is_one_call_at_a_time,
   is_timed_right,
-}
-
-// The size of a schedule.
-pub data Cost { operations: Size, preemptions: Size }
-
-pub fn Cost.is_below(self, other: Cost) -> Bool {
-  (@operations, @preemptions) < (other.operations, other.preemptions)
-}
-
-Cost is Shown {
-  fn text(self) -> Text {
-    "{@operations.with_noun("operation", "operations")}, "
-      + @preemptions.with_noun("preemption", "preemptions")
-  }
 }
 
 // Every step of a simulation that has finished, and the history that came of them.

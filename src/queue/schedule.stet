@@ -4,6 +4,7 @@
 //     thread B: enqueue 2
 //     run A 3
 //     run B 4
+import ./cost { cost_text }
 import ./history { Call }
 import ./simulator { Operation }
 
@@ -85,8 +86,7 @@ fn Parser.add_burst(edit self, name: Str, count: Str) {
 
 // The line that `stress` puts before a schedule.
 pub fn heading(operations: Int, preemptions: Int, steps: Int) -> Text {
-  "# {operations.with_noun("operation", "operations")}, "
-    + "{preemptions.with_noun("preemption", "preemptions")}, {steps.with_noun("step", "steps")}"
+  "# {cost_text(operations, preemptions)}, {steps.with_noun("step", "steps")}"
 }
 
 // The number of operations that the text's first line gives, if that's a heading.

@@ -48,11 +48,13 @@ test "a heading's count is read back, however the file begins and its lines end"
 
 test stated_operations {
   "# 1,000 operations, 80 preemptions, 3,144 steps" => 1000
-  "# 2 operations, 1 preemption, 8 steps" => 2
-  ""                                      => none
+  "# 2 operations, 1 preemption, 8 steps"   => 2
+  "# 5 operations, -2 preemptions, 8 steps" => 5
+  "# 9,223,372,036,854,775,807 operations, 1 preemption, 8 steps" => Int.max_value()
+  ""                                        => none
   "# Recorded: 1,000 operations, 55 preemptions" => none
-  "# 12 operations, 2 preemptions"        => none
-  "# 12 operations, 2 threads, 47 steps"  => none
+  "# 12 operations, 2 preemptions"          => none
+  "# 12 operations, 2 threads, 47 steps"    => none
   "# 12 operations, 2 preemptions, 47 steps at first" => none
   "# by hand\n# 12 operations, 2 preemptions, 47 steps" => none
 }

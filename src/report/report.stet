@@ -1,9 +1,10 @@
 // Lays out a finding. All but the schedule is in comments, so the report can be read as a schedule.
 import unicode
 import ../explore/explore { Limits }
+import ../queue/cost { Cost }
 import ../queue/history { Entry, is_unexplained }
 import ../queue/model { Model }
-import ../queue/replay { Cost, Run, has_same_turns, is_same_run, replay }
+import ../queue/replay { Run, has_same_turns, is_same_run, replay }
 import ../queue/schedule
 import ../queue/simulator { Access }
 import ../shrink/board { Counts }

@@ -4,8 +4,9 @@
 // its cost.
 import tasks
 import ../checkers/fast_checker
+import ../queue/cost { Cost }
 import ../queue/model { Model }
-import ../queue/replay { Cost, Run }
+import ../queue/replay { Run }
 
 // A run whose history the fast checker rejected. Only `judge` makes one.
 pub type Counterexample { pub readonly run: Run, pub readonly cost: Cost }

@@ -1,8 +1,9 @@
 import random
 import system { FakeLog }
 import ../checkers/proved_checker
+import ../queue/cost { Cost }
 import ../queue/model { End }
-import ../queue/replay { Cost, replay }
+import ../queue/replay { replay }
 import ../stress/stress
 import ../testing/samples { random_run, replay_text, unguarded }
 import ./moves { Span }
