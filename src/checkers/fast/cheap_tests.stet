@@ -5,12 +5,19 @@ part of fast_checker
 // Whether an item left before it was added, or before one that was surely ahead of it.
 fn has_overtaking(events: [Event]) -> Bool {
   exits = find_exits(events)
-  deadlines = soonest_deadlines(events, exits)
-  events.any(event => {
-    :adds(item) = event.effect else return false
+
+  // For each position in `events`, the first step by which an item added from there on has left.
+  var deadlines = List.filled(events.size + 1, never_step)
+  for at, event in reverse events {
+    deadlines[at] = deadlines[at + 1]
+    :adds(item) = event.effect else continue
+    exit = exits[item]
     first_behind = events.partition_point(other => other.started <= event.ended)
-    exits[item].latest < event.started or deadlines[first_behind] < exits[item].earliest
-  })
+    if exit.latest < event.started or deadlines[first_behind] < exit.earliest { return true }
+    deadlines[at] = min(deadlines[at], exit.latest)
+  }
+
+  false
 }
 
 // The steps between which an item leaves the queue.
@@ -21,32 +28,22 @@ const unknown_exit = Exit { earliest: 0, latest: never_step }
 // By item.
 fn find_exits(events: [Event]) -> List<Exit> {
   var exits = List.filled(item_count(events), unknown_exit)
+  var add_counts = List.filled(item_count(events), 0)
   for event in events {
-    :removes(item) = event.effect else continue
-    exits[item] = Exit { earliest: event.started, latest: event.ended }
+    match event.effect {
+      :adds(item) => add_counts[item] += 1
+      :removes(item) => exits[item] = Exit { earliest: event.started, latest: event.ended }
+      :sees_full | :sees_empty => {}
+    }
   }
 
   // If an item is added more than once, there's no telling which removal is whose.
-  var is_added = List.filled(item_count(events), false)
-  for event in events {
-    :adds(item) = event.effect else continue
-    if is_added[item] { exits[item] = unknown_exit }
-    is_added[item] = true
+  for item, count in add_counts {
+    if count > 1 { exits[item] = unknown_exit }
   }
 
   exits[stays] = Exit { earliest: never_step, latest: never_step }
   exits
-}
-
-// For each position in `events`, the first step by which an item added from there on has left.
-fn soonest_deadlines(events: [Event], exits: [Exit]) -> List<Int> {
-  var soonest = List.filled(events.size + 1, never_step)
-  for at, event in reverse events {
-    deadline = if event.effect is :adds(item) { exits[item].latest } else { never_step }
-    soonest[at] = min(deadline, soonest[at + 1])
-  }
-
-  soonest
 }
 
 // Whether an event needs the queue to hold more items than it could by then, or fewer than it must.
