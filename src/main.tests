@@ -7,6 +7,7 @@ import ./checkers/proved_checker
 import ./queue/model { End }
 import ./queue/schedule { Burst, Schedule }
 import ./queue/simulator { Simulator }
+import ./testing/designs
 import ./testing/samples
 
 const early_claim: [u8] = embed "../examples/early-claim.json"
@@ -865,7 +866,7 @@ test "a candidate that explore can't decide gives no report" {
   options = ExploreOptions { operations: none, preemptions: none, workers: 2 }
   cramped = Room { order_words: 40 }
   expect run_explore(
-    samples.two_locks,
+    designs.two_locks(2),
     schedule.parse(two_pairs),
     options,
     cramped,

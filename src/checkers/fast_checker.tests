@@ -4,6 +4,7 @@ import ../queue/replay { Run }
 import ../queue/simulator { Operation, Simulator }
 import ../shrink/moves
 import ../stress/stress
+import ../testing/designs { early_claim }
 import ../testing/histories { correct_history, dequeue, doubtful_history, enqueue }
 import ../testing/samples { random_run }
 import ./proved_checker
@@ -150,13 +151,7 @@ test "it gives up on a fault that only shows after trying each order of a long q
 
 // A worker once searched one of these until memory ran out.
 test "large candidates that fill a long queue with overlapping enqueues are decided" {
-  model = Model {
-    capacity: 64,
-    enqueue: End { sync: :cas, order: :counter_first },
-    dequeue: End { sync: :cas },
-    counters_wrap_at: 128,
-  }
-
+  model = Model { ..early_claim(64), counters_wrap_at: 128 }
   workload = stress.Workload { producers: 4, consumers: 4, mixed: 0, operations: 250 }
   :first_failing(run) =
     stress.find_failure(model, workload, 2, 100) else panic("this design is faulty")

@@ -1,6 +1,7 @@
 import random
-import ../queue/model { End }
+import ../queue/model
 import ../queue/schedule
+import ../testing/designs { late_read }
 import ./plain
 import ./shapes { Shapes }
 
@@ -41,13 +42,6 @@ test "it finds the best of all the choices that have a shape" (seed: u64) {
   }
 }
 
-// A dequeue that has given up its slot can find the next value there, if that's a different one.
-const late_read = Model {
-  capacity: 1,
-  enqueue: End { sync: :lock },
-  dequeue: End { sync: :cas, order: :counter_first },
-}
-
 fn best_of(model: Model, text: Str, shape: [Size]) -> Choice? {
   file = schedule.parse(text)
   var chooser = Chooser(model, 9, Room {})
@@ -56,13 +50,13 @@ fn best_of(model: Model, text: Str, shape: [Size]) -> Choice? {
 
 test "equal values can hide a failure, and a different one is found however late it comes" {
   sevens = "thread C: dequeue\n" + "thread P: enqueue 7\n".repeat(1000)
-  expect best_of(late_read, sevens, [0, 1, 2]) is none
-  expect best_of(late_read, sevens + "thread P: enqueue 8", [0, 1, 2])?.kept == [0, 1, 1001]
+  expect best_of(late_read(1), sevens, [0, 1, 2]) is none
+  expect best_of(late_read(1), sevens + "thread P: enqueue 8", [0, 1, 2])?.kept == [0, 1, 1001]
 }
 
 test "an earlier value is passed over if a later thread has nothing else" {
   text = "thread C: dequeue\nthread P: enqueue 7, enqueue 7, enqueue 8\nthread Q: enqueue 7"
-  expect best_of(late_read, text, [0, 1, 4]) == Choice { preemptions: 1, kept: [0, 3, 4] }
+  expect best_of(late_read(1), text, [0, 1, 4]) == Choice { preemptions: 1, kept: [0, 3, 4] }
 }
 
 test "however many values there are, only a few are tried in each place" {

@@ -2,7 +2,7 @@ import random
 import system { FakeLog }
 import ../queue/model { End }
 import ../queue/schedule
-import ../testing/samples { two_locks, unguarded }
+import ../testing/designs { late_read, two_locks, unguarded }
 import ./plain
 
 with Log = FakeLog.new()
@@ -51,14 +51,8 @@ const rivals = """
   thread C: dequeue, enqueue 9
   """
 
-const late_read = Model {
-  capacity: 1,
-  enqueue: End { sync: :lock },
-  dequeue: End { sync: :cas, order: :counter_first },
-}
-
 test "however the workers interleave, the answer and the log are the same" {
-  model = each(late_read, unguarded)
+  model = each(late_read(1), unguarded(2))
   file = schedule.parse(rivals)
   limits = Limits { operations: 3, preemptions: 2 }
   worker_count = each(2, 5)
@@ -73,7 +67,7 @@ const cramped = Room { order_words: 40 }
 test "a size with a candidate that can't be decided is never cleared" {
   file = schedule.parse("thread A: enqueue 1, enqueue 2\nthread B: dequeue")
   limits = Limits { operations: 3, preemptions: none }
-  expect explore(two_locks, file, limits, each(1, 3), cramped) is :undecided
+  expect explore(two_locks(2), file, limits, each(1, 3), cramped) is :undecided
   expect Log.lines == cleared_lines(1)
 }
 
@@ -81,11 +75,11 @@ test "a candidate that can't be decided doesn't matter if it's beyond the limits
   file = schedule.parse("thread A: enqueue 1, enqueue 2\nthread B: dequeue")
   limits =
     each(Limits { operations: 1, preemptions: none }, Limits { operations: 3, preemptions: 0 })
-  expect explore(two_locks, file, limits, 1, cramped) is :nothing_fails
+  expect explore(two_locks(2), file, limits, 1, cramped) is :nothing_fails
 }
 
 test "nor does it matter if one that fails comes before it" {
-  model = Model { ..two_locks, dequeue: End { sync: :plain } }
+  model = Model { ..two_locks(2), dequeue: End { sync: :plain } }
   limits = Limits { operations: 3, preemptions: none }
   room = Room { order_words: 70 }  // Two calls may overlap, unless there's a third thread.
   worker_count = each(1, 3)

@@ -3,6 +3,7 @@ import ../checkers/fast_checker
 import ../checkers/proved_checker
 import ../queue/model { End, Sync }
 import ../queue/simulator { Operation, Simulator }
+import ../testing/designs { aba, two_locks, unguarded }
 import ../testing/samples
 import ./plain
 
@@ -52,7 +53,7 @@ test "that holds when threads make the same calls, with or without the same valu
 test "threads are only twins if their values can trade places" {
   calls: List<List<Call>> =
     [1, 7, 2, 8, 7, 3].map(value => List.filled(1, Call.enqueue(value))) + [[:enqueue(8), :dequeue]]
-  expect Program(samples.unguarded, calls).twins == [none, none, 0, none, 1, 2, none]
+  expect Program(unguarded(2), calls).twins == [none, none, 0, none, 1, 2, none]
 }
 
 test "whatever a random run can show, it finds with no more preemptions" (seed: u64) {
@@ -65,24 +66,17 @@ test "whatever a random run can show, it finds with no more preemptions" (seed: 
   }
 }
 
-const aba = Model {
-  capacity: 2,
-  enqueue: End { sync: :lock },
-  dequeue: End { sync: :cas },
-  counters_wrap_at: 4,
-}
-
 test "a fault that takes four preemptions is found with any limit that allows them" {
   enqueues = List<Call>.filled_by(4, value => :enqueue(value))
-  program = Program(aba, [enqueues, [:dequeue, :dequeue], [:dequeue]])
+  program = Program(aba(2), [enqueues, [:dequeue, :dequeue], [:dequeue]])
   expect program.fewest_preemptions(3) is none
   expect program.fewest_preemptions(each(4, Int.max_value())) == 4
 }
 
 test "a run with too many orders is handed back as undecided, and isn't passed over" {
   calls: List<List<Call>> = [[:enqueue(1)], [:dequeue]]
-  program = Program(samples.two_locks, calls, Room { order_words: 40 })
-  expect Program(samples.two_locks, calls).fewest_preemptions(9) is none
+  program = Program(two_locks(2), calls, Room { order_words: 40 })
+  expect Program(two_locks(2), calls).fewest_preemptions(9) is none
   expect program.fewest_preemptions(9) == 1
   expect not program.first_failure(1).is_decided
 }

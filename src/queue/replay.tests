@@ -1,36 +1,37 @@
 import random
-import ../testing/samples { random_run, replay_text, two_locks, unguarded }
+import ../testing/designs { two_locks, unguarded }
+import ../testing/samples { random_run, replay_text }
 import ./model { End }
 
 const threads = "thread A: enqueue 1, enqueue 2\nthread B: enqueue 3, enqueue 4\n"
 
 fn preemptions(model: Model, runs: Str) -> Int {
-  replay_text(Model { ..model, capacity: 4 }, threads + runs).cost().preemptions
+  replay_text(model, threads + runs).cost().preemptions
 }
 
 // A plain enqueue takes 4 steps, and one that locks takes 6.
 test preemptions {
-  unguarded, "run A 8\nrun B 8"          => 0
-  unguarded, "run A 3\nrun A 5"          => 0
-  unguarded, "run A 3\nrun B 8"          => 1
-  unguarded, "run A 4\nrun B 8"          => 1  // A could have begun its next operation.
-  unguarded, "run A 1\nrun B 1\nrun A 7" => 2
-  two_locks, "run A 6\nrun B 1"          => 1
+  unguarded(4), "run A 8\nrun B 8"          => 0
+  unguarded(4), "run A 3\nrun A 5"          => 0
+  unguarded(4), "run A 3\nrun B 8"          => 1
+  unguarded(4), "run A 4\nrun B 8"          => 1  // A could have begun its next operation.
+  unguarded(4), "run A 1\nrun B 1\nrun A 7" => 2
+  two_locks(4), "run A 6\nrun B 1"          => 1
 }
 
 test "a switch away from a thread that's waiting for a lock isn't a preemption" {
   text = "thread A: enqueue 1\nthread B: dequeue, enqueue 2\nrun A 1\nrun B 4\nrun A 5\nrun B 6\n"
-  expect replay_text(two_locks, text).cost() == Cost { operations: 3, preemptions: 1 }
+  expect replay_text(two_locks(2), text).cost() == Cost { operations: 3, preemptions: 1 }
 }
 
 test "a step that the thread can't take is refused" {
-  expect replay_text(two_locks, threads + "run A 1\nrun B 1") fails Mismatch {
+  expect replay_text(two_locks(2), threads + "run A 1\nrun B 1") fails Mismatch {
     step_number: 2,
     thread: "B",
     obstacle: :blocked,
   }
 
-  expect replay_text(unguarded, threads + "run A 9223372036854775807") fails Mismatch {
+  expect replay_text(unguarded(2), threads + "run A 9223372036854775807") fails Mismatch {
     step_number: 9,
     thread: "A",
     obstacle: :finished,
@@ -38,7 +39,7 @@ test "a step that the thread can't take is refused" {
 }
 
 test "a schedule that stops early is finished without another preemption" {
-  run = replay_text(unguarded, threads + "run B 1\nrun A 1")
+  run = replay_text(unguarded(2), threads + "run B 1\nrun A 1")
   expect run.schedule().to_text() == threads + "run B 1\nrun A 8\nrun B 7\n"
 }
 

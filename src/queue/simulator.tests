@@ -1,7 +1,8 @@
 import random
 import ../checkers/proved_checker
+import ../testing/designs { early_claim, two_locks, unguarded }
 import ../testing/samples
-import ./model { Order, Sync }
+import ./model { Sync }
 
 fn ring(capacity: Int, enqueue: Sync, dequeue: Sync) -> Model {
   Model { capacity, enqueue: End { sync: enqueue }, dequeue: End { sync: dequeue } }
@@ -31,14 +32,14 @@ test "with one thread, every design is a plain queue" (
 
 test "two plain enqueues that overlap lose a value" {
   calls: List<(Size, Call)> = [(0, :enqueue(1)), (1, :enqueue(2)), (2, :dequeue), (2, :dequeue)]
-  simulator = ran(ring(2, :plain, :plain), calls, [0, 1, 1, 1, 1, 0, 0, 0])
+  simulator = ran(unguarded(2), calls, [0, 1, 1, 1, 1, 0, 0, 0])
   expect simulator.answers() == [:ok, :ok, :value(1), :empty]
   expect simulator.history[1]
     == Entry { thread: 0, call: :enqueue(1), answer: :ok, started: 0, ended: 7 }
 }
 
 test "a slot that's claimed but not yet written gives garbage" {
-  model = Model { ..ring(2, :cas, :cas), enqueue: End { sync: :cas, order: :counter_first } }
+  model = early_claim(2)
   expect ran(model, [(0, :enqueue(1)), (1, :dequeue)], [0, 0, 0, 1]).answers() == [:garbage, :ok]
 }
 
@@ -58,7 +59,7 @@ test "a failed compare-and-swap starts the operation again" {
 
 test "a lock holds up only its own end of the queue" {
   calls: List<Call> = [:enqueue(1), :enqueue(2), :dequeue]
-  var simulator = Simulator(ring(2, :lock, :lock), 3, List.filled_by(3, thread => {
+  var simulator = Simulator(two_locks(2), 3, List.filled_by(3, thread => {
     Operation { thread, call: calls[thread] }
   }))
 

@@ -1,9 +1,12 @@
-import ../testing/samples { replay_text, unguarded }
+import ../testing/designs { unguarded }
+import ../testing/samples { replay_text }
 
 fn is_from_text(text: Str) -> Bool {
-  original =
-    replay_text(unguarded, "thread A: enqueue 1, dequeue, enqueue 2, enqueue 1\nthread B: dequeue")
-  is_from(replay_text(unguarded, text), original.threads, original.operations)
+  original = replay_text(
+    unguarded(2),
+    "thread A: enqueue 1, dequeue, enqueue 2, enqueue 1\nthread B: dequeue",
+  )
+  is_from(replay_text(unguarded(2), text), original.threads, original.operations)
 }
 
 test is_from_text {

@@ -1,10 +1,5 @@
-import ../queue/model { End }
+import ../testing/designs { late_read }
 import ./finding
-
-fn late_read(capacity: Int) -> Model {
-  dequeue = End { sync: :cas, order: :counter_first }
-  Model { capacity, enqueue: End { sync: :lock }, dequeue }
-}
 
 // The values fill the queue, and the last overwrites the first before C has read it.
 fn stand_ins_for(values: [Int]) -> Map<Int, u8> {

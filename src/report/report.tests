@@ -2,7 +2,8 @@ import random
 import ../checkers/proved_checker
 import ../explore/plain
 import ../queue/model { End }
-import ../testing/samples { random_run, replay_text, unguarded }
+import ../testing/designs { late_read, unguarded }
+import ../testing/samples { random_run, replay_text }
 
 test "interrupted operations are shown step by step, and undecided candidates are counted" {
   model = Model { capacity: 2, enqueue: End { sync: :plain }, dequeue: End { sync: :cas } }
@@ -64,8 +65,8 @@ test "any failing run's report reads back as that run" (seed: u64, enqueue: End,
 fn expect_read_back(name: Str, value: Int) {
   operations = "thread {name}: enqueue {value}\nthread B: enqueue 2\nthread C: dequeue, dequeue\n"
   steps = "run {name} 1\nrun B 4\nrun {name} 3\nrun C 6\n"
-  run = replay_text(unguarded, "thread idle:\n" + operations + steps)
-  reread = replay_text(unguarded, report(unguarded, run, :shrunk(run.cost(), Counts {})))
+  run = replay_text(unguarded(2), "thread idle:\n" + operations + steps)
+  reread = replay_text(unguarded(2), report(unguarded(2), run, :shrunk(run.cost(), Counts {})))
   expect reread.schedule().to_text() == operations + steps
 }
 
@@ -103,8 +104,6 @@ test "with bytes, the last line keeps its order even where shared bytes allow an
 
 // C gets 263 in place of 7, and then 9 in place of 8.
 test "with bytes, an answer that has become right isn't blamed" {
-  late_read = End { sync: :cas, order: :counter_first }
-  model = Model { capacity: 2, enqueue: End { sync: :lock }, dequeue: late_read }
   text = """
     thread P: enqueue 7, enqueue 8, enqueue 263, enqueue 9
     thread C: dequeue, dequeue
@@ -115,7 +114,7 @@ test "with bytes, an answer that has become right isn't blamed" {
     run P 6
     run C 1
     """
-  expect last_lines_in_bytes(model, text) == """
+  expect last_lines_in_bytes(late_read(2), text) == """
     # (!) No sequential order explains C's dequeue -> 9, at steps 23-32.
     # In an order that explains the earlier answers, a plain queue holds [8, 7] and answers 8.
     """

@@ -1,14 +1,15 @@
 import random
 import ../queue/model { End, Model }
-import ../testing/samples { random_run, replay_text, unguarded }
+import ../testing/designs { unguarded }
+import ../testing/samples { random_run, replay_text }
 
 const a = "thread A: enqueue 1, enqueue 2\n"
 const b = "thread B: dequeue\n"
 
 // The history is A's first enqueue, B's dequeue of that value, and A's second enqueue.
 fn after(move: Move) -> Text {
-  run = replay_text(unguarded, a + b + "run A 5\nrun B 2\nrun A 1\nrun B 2\nrun A 2")
-  apply(run, move).run(unguarded, run.threads).schedule().to_text()
+  run = replay_text(unguarded(2), a + b + "run A 5\nrun B 2\nrun A 1\nrun B 2\nrun A 2")
+  apply(run, move).run(unguarded(2), run.threads).schedule().to_text()
 }
 
 fn span(start: Size, end: Size) -> Span { Span { start, end } }
@@ -26,7 +27,7 @@ expect after(:run_on(span(5, 8))) == a + b + "run A 6\nrun B 4\nrun A 2\n"
 expect after(:hold_back(span(7, 10))) == a + b + "run A 5\nrun B 4\nrun A 3\n"
 
 test "a switch is delayed to the end of the thread's operation, or of its next one" {
-  run = replay_text(unguarded, a + b + "run A 4\nrun B 1\nrun A 1\nrun B 3\nrun A 3")
+  run = replay_text(unguarded(2), a + b + "run A 4\nrun B 1\nrun A 1\nrun B 3\nrun A 3")
   expect delay_switch(run, 3) == :run_on(span(4, 12))
   expect delay_switch(run, 4) == :run_on(span(5, 9))
   expect [0, 8, 11].all(at => delay_switch(run, at) is none)

@@ -5,7 +5,8 @@ import ../queue/cost { Cost }
 import ../queue/model { End }
 import ../queue/replay { replay }
 import ../stress/stress
-import ../testing/samples { random_run, replay_text, unguarded }
+import ../testing/designs { aba, counters_first, early_claim, overflowing, unguarded }
+import ../testing/samples { random_run, replay_text }
 import ./moves { Span }
 
 with Log = FakeLog.new()
@@ -13,7 +14,8 @@ with Log = FakeLog.new()
 fn failing_start(seed: Int, size: Int) -> Counterexample {
   var rng = random.new(seed)
   loop {
-    if board.judge(unguarded, random_run(edit rng, unguarded, size), :quick) is :violated(start) {
+    if board.judge(unguarded(2), random_run(edit rng, unguarded(2), size), :quick)
+        is :violated(start) {
       return start
     }
   }
@@ -55,8 +57,8 @@ fn expect_fully_shrunk(model: Model, run: Run) {
 }
 
 test "what's left still fails, and no move makes it smaller" (seed: Int) {
-  outcome = shrink(unguarded, failing_start(seed, 16), each(1, 3))
-  expect_fully_shrunk(unguarded, outcome.smallest)
+  outcome = shrink(unguarded(2), failing_start(seed, 16), each(1, 3))
+  expect_fully_shrunk(unguarded(2), outcome.smallest)
 }
 
 // Returns none if the design is sound, or its fault doesn't turn up.
@@ -87,11 +89,11 @@ test "in any design, no move or slide makes the result smaller" (
 
 test "each move of a schedule that can't shrink is tried once, by any number of workers" {
   text = "thread A: enqueue 1\nthread B: enqueue 2\nthread C: dequeue, dequeue\nrun A 1\nrun B 4\nrun A 3"
-  run = replay_text(unguarded, text)
-  :violated(start) = board.judge(unguarded, run, :quick) else panic("the enqueue of 2 is lost")
+  run = replay_text(unguarded(2), text)
+  :violated(start) = board.judge(unguarded(2), run, :quick) else panic("the enqueue of 2 is lost")
   worker_count = each(1, 3, 40)
   tried = moves.list_moves(run).size + 1  // Its one switch is also slid, once.
-  expect simulate(only: [], () => shrink(unguarded, start, worker_count))
+  expect simulate(only: [], () => shrink(unguarded(2), start, worker_count))
     == Outcome { smallest: run, candidates: Counts { tried } }
   expect Log.lines.is_empty()
 }
@@ -99,8 +101,8 @@ test "each move of a schedule that can't shrink is tried once, by any number of 
 // A worker that left sooner wouldn't be there to help with the next best.
 test "the search isn't done until every worker is idle on the same best" {
   start = failing_start(0, 16)
-  smallest = shrink(unguarded, start, 1).smallest
-  :violated(better) = board.judge(unguarded, smallest, :quick) else panic("the result fails")
+  smallest = shrink(unguarded(2), start, 1).smallest
+  :violated(better) = board.judge(unguarded(2), smallest, :quick) else panic("the result fails")
   var state = Board(start, 3, tasks.Notify.new())
   for _ in 0..2 { state.go_idle(start.cost) }
   expect not state.is_done()
@@ -118,13 +120,7 @@ test "the search isn't done until every worker is idle on the same best" {
 // The dequeue of D stalls until the head has wrapped around. Meanwhile P and C take turns more
 // often than the queue's capacity requires.
 test "sliding the switches later leaves fewer of them" {
-  model = Model {
-    capacity: 4,
-    enqueue: End { sync: :lock },
-    dequeue: End { sync: :cas },
-    counters_wrap_at: 8,
-  }
-
+  model = aba(4)
   text = """
     thread P: enqueue 1, enqueue 2, enqueue 3, enqueue 4, enqueue 5, enqueue 6, enqueue 7, enqueue 8
     thread C: dequeue, dequeue, dequeue, dequeue, dequeue, dequeue, dequeue, dequeue
@@ -196,25 +192,16 @@ fn interleave_workers(model: Model, start: Counterexample) {
 }
 
 test "however the workers interleave, the best only shrinks, and the log follows it" {
-  interleave_workers(unguarded, failing_start(each(0..3), 10))
+  interleave_workers(unguarded(2), failing_start(each(0..3), 10))
 }
 
 test "that holds with locks, compare-and-swap and counters that wrap too" {
-  lock = End { sync: :lock }
-  cas = End { sync: :cas }
-  model = each(
-    Model { capacity: 2, enqueue: End { ..cas, order: :counter_first }, dequeue: cas },
-    Model { capacity: 1, enqueue: lock, dequeue: End { ..lock, order: :counter_first } },
-    Model { capacity: 1, enqueue: lock, dequeue: cas, counters_wrap_at: 2 },
-  )
+  model = each(early_claim(2), overflowing(1), aba(1))
   interleave_workers(model, stressed_start(model, 1, 5000) else panic("this design is faulty"))
 }
 
-const early_claim = Model {
-  capacity: 64,
-  enqueue: End { sync: :cas, order: :counter_first },
-  dequeue: End { sync: :cas, order: :counter_first },
-}
+// The queue is long enough to hold more orders of its items than the fast checker can try.
+const long_queue = counters_first(64)
 
 // X and Y show a fault that's easy to see. Without them, the only fault is that C and D get the
 // next lap's values, and so seem to take 501 and then 500. The queue is full by then, and the
@@ -232,20 +219,20 @@ fn easy_fault_then_hard_one() -> Counterexample {
   text.add("run C 3\nrun A 4\nrun D 3\nrun A 4\nrun C 1\nrun D 1\n")
   text.add("thread C: dequeue\nthread D: dequeue\nrun C 3\nrun D 4\nrun C 1\n".repeat(31))
   :violated(start) =
-    board.judge(early_claim, replay_text(early_claim, text), :quick) else panic("Y gets garbage")
+    board.judge(long_queue, replay_text(long_queue, text), :quick) else panic("Y gets garbage")
   start
 }
 
 test "a candidate that can't be decided is counted, and isn't taken" {
   start = easy_fault_then_hard_one()
   with Shared = Board(start, 2, tasks.Notify.new()) {
-    found = cores.map([0, 1], _ => attempt(early_claim, start, :drop_pair(0, 1)))
+    found = cores.map([0, 1], _ => attempt(long_queue, start, :drop_pair(0, 1)))
     expect found == [none, none]
     expect Shared.candidates() == Counts { tried: 2, undecided: 2 }
 
     // Those that are decided, either way, aren't counted with it.
-    expect attempt(early_claim, start, :keep_operations(Span { start: 0, end: 2 })) is not none
-    expect attempt(early_claim, start, :keep_operations(Span { start: 2, end: 4 })) is none
+    expect attempt(long_queue, start, :keep_operations(Span { start: 0, end: 2 })) is not none
+    expect attempt(long_queue, start, :keep_operations(Span { start: 2, end: 4 })) is none
     expect Shared.candidates() == Counts { tried: 4, undecided: 2 }
   }
 }
@@ -258,7 +245,7 @@ test "workers go on past a candidate that they can't decide, and their outcome c
   with Shared = Board(start, 1, changed) {
     // An easier move would win first, so take those before this one out of the way.
     for _ in 0..first { _ = Shared.take_move(start.cost, all_moves.size + 1) }
-    run_workers(early_claim, 1, changed)
+    run_workers(long_queue, 1, changed)
 
     // The move after it drops the same two operations, by their values.
     outcome = read_outcome()
@@ -266,7 +253,7 @@ test "workers go on past a candidate that they can't decide, and their outcome c
     expect outcome.candidates.undecided == 2
     expect outcome.smallest.cost() == Cost { operations: 2, preemptions: 1 }
     for call in Shared.offer.calls {
-      expect board.judge(early_claim, call.args.found.run, :quick) is :violated(_)
+      expect board.judge(long_queue, call.args.found.run, :quick) is :violated(_)
     }
   }
 }

@@ -1,22 +1,9 @@
-// Models and runs that several modules' tests use.
+// Runs that several modules' tests use.
 import random
-import ../queue/model { End, Model }
+import ../queue/model { Model }
 import ../queue/replay { Run, replay }
 import ../queue/schedule
 import ../queue/simulator { Operation, Simulator }
-
-// Two enqueues that overlap can overwrite each other.
-pub const unguarded = Model {
-  capacity: 2,
-  enqueue: End { sync: :plain },
-  dequeue: End { sync: :plain },
-}
-
-pub const two_locks = Model {
-  capacity: 2,
-  enqueue: End { sync: :lock },
-  dequeue: End { sync: :lock },
-}
 
 pub fn replay_text(model: Model, text: Str) -> Run { replay(model, schedule.parse(text)) }
 
