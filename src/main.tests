@@ -8,6 +8,7 @@ import ./queue/model { End }
 import ./queue/schedule { Burst, Schedule }
 import ./queue/simulator { Simulator }
 import ./testing/designs
+import ./testing/exploring { cleared, cramped }
 import ./testing/samples
 
 const early_claim: [u8] = embed "../examples/early-claim.json"
@@ -371,10 +372,6 @@ fn run_on_files(command: Str, model_source: [u8], text: Str, options: Str) -> Co
 
 fn explored(model_source: [u8], text: Str, options: Str) -> CommandResult {
   run_on_files("explore", model_source, text, options)
-}
-
-fn cleared(count: Int) -> Text {
-  List.filled_by(count, at => "info: cleared operations={at + 1}\n").join("")
 }
 
 // This is where `shrink` stops, with the model in aba.json.
@@ -864,7 +861,6 @@ test "explore refuses a bad option or model" with scenarios {
 
 test "a candidate that explore can't decide gives no report" {
   options = ExploreOptions { operations: none, preemptions: none, workers: 2 }
-  cramped = Room { order_words: 40 }
   expect run_explore(
     designs.two_locks(2),
     schedule.parse(two_pairs),

@@ -1,15 +1,9 @@
 import random
 import ../queue/model
-import ../queue/schedule
 import ../testing/designs { late_read }
-import ./plain
+import ../testing/exploring { choices, listing_of, shape_of }
+import ../testing/samples { random_model, random_operations }
 import ./shapes { Shapes }
-
-fn shape_of(listing: Listing, kept: [Size]) -> List<(Size, Bool)> {
-  kept.map(number => {
-    (listing.operations[number].thread, listing.operations[number].call is :dequeue)
-  })
-}
 
 // Searches with the file's own threads and values.
 fn try_choice(model: Model, listing: Listing, kept: [Size]) -> Choice? {
@@ -25,15 +19,15 @@ test "it finds the best of all the choices that have a shape" (seed: u64) {
   set_time_limit(120s)
 
   var rng = random.new(seed)
-  model = plain.random_model(edit rng)
+  model = random_model(edit rng)
   thread_count = rng.between(2, 3)
   value_count = rng.between(1, 6)
-  listing = Listing(thread_count, plain.random_operations(edit rng, 9, thread_count, value_count))
+  listing = Listing(thread_count, random_operations(edit rng, 9, thread_count, value_count))
 
   var chooser = Chooser(model, 3, Room {})
   for size in 3..=4 {
     var shapes = Shapes(size)
-    all = plain.choices(9, size)
+    all = choices(9, size)
     while shapes.next(listing) is some(shape) {
       alike = all.filter(kept => shape_of(listing, kept) == shape_of(listing, shape))
       expect chooser.best(listing, shape)
@@ -43,9 +37,8 @@ test "it finds the best of all the choices that have a shape" (seed: u64) {
 }
 
 fn best_of(model: Model, text: Str, shape: [Size]) -> Choice? {
-  file = schedule.parse(text)
   var chooser = Chooser(model, 9, Room {})
-  chooser.best(Listing(file.threads.size, file.operations), shape)
+  chooser.best(listing_of(text), shape)
 }
 
 test "equal values can hide a failure, and a different one is found however late it comes" {
@@ -65,8 +58,7 @@ test "however many values there are, only a few are tried in each place" {
     text.add("thread P: enqueue {value}\nthread Q: enqueue {value}\n")
   }
 
-  file = schedule.parse(text)
-  listing = Listing(file.threads.size, file.operations)
+  listing = listing_of(text)
   expect next_numbers(listing, [], [1000, 1001, 2001]) == [2, 3, 4]
   expect next_numbers(listing, [2], [1001, 2001]) == [3, 4]
   expect next_numbers(listing, [2, 3], [2001]) == [1002, 1003, 1004]
@@ -77,8 +69,8 @@ test "a lower limit only leaves out what's above it, even if some runs can't be 
   seed: u64,
 ) {
   var rng = random.new(seed)
-  model = plain.random_model(edit rng)
-  listing = Listing(3, plain.random_operations(edit rng, 8, 3, rng.between(1, 4)))
+  model = random_model(edit rng)
+  listing = Listing(3, random_operations(edit rng, 8, 3, rng.between(1, 4)))
   room = Room { order_words: rng.between(50, 300) }
 
   var full = Chooser(model, 3, room), lowered = Chooser(model, 3, room), limit = 3

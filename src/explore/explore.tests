@@ -3,22 +3,22 @@ import system { FakeLog }
 import ../queue/model { End }
 import ../queue/schedule
 import ../testing/designs { late_read, two_locks, unguarded }
-import ./plain
+import ../testing/exploring { cleared, cramped }
+import ../testing/samples { random_model, random_operations }
+import ./slow_explore
 
 with Log = FakeLog.new()
 
-fn cleared_lines(count: Int) -> List<Text> {
-  List.filled_by(count, at => "info: cleared operations={at + 1}")
-}
+fn logged() -> Text { Log.lines.map(line => "{line}\n").join("") }
 
-fn expect_as_plain(model: Model, file: Schedule, limits: Limits, outcome: Outcome) {
-  most = limits.preemptions else panic("the plain version needs a limit")
-  if plain.smallest_failure(model, file, limits.operations, most) is some(expected) {
+fn expect_same_outcome_as_slow(model: Model, file: Schedule, limits: Limits, outcome: Outcome) {
+  most = limits.preemptions else panic("the slow version needs a limit")
+  if slow_explore.smallest_failure(model, file, limits.operations, most) is some(expected) {
     expect outcome is :smallest(run) and run.schedule().to_text() == expected.schedule().to_text()
-    expect Log.lines == cleared_lines(expected.operations.size - 1)
+    expect logged() == cleared(expected.operations.size - 1)
   } else {
     expect outcome is :nothing_fails
-    expect Log.lines == cleared_lines(limits.operations)
+    expect logged() == cleared(limits.operations)
   }
 }
 
@@ -27,7 +27,7 @@ fn random_file(edit rng: random.Rng, size: Int) -> Schedule {
   value_count = [1, 2, 4, 1000][rng.below(4)]
   Schedule {
     threads,
-    operations: plain.random_operations(edit rng, size, rng.between(2, 4), value_count),
+    operations: random_operations(edit rng, size, rng.between(2, 4), value_count),
   }
 }
 
@@ -39,9 +39,9 @@ test "it reports what trying every candidate does, and clears just the sizes bel
   var rng = random.new(seed)
   (operations, preemptions) = each((5, 0), (5, 1), (4, 2), (3, 3))
   limits = Limits { operations, preemptions }
-  model = plain.random_model(edit rng)
+  model = random_model(edit rng)
   file = random_file(edit rng, 7)
-  expect_as_plain(model, file, limits, explore(model, file, limits, rng.between(1, 3)))
+  expect_same_outcome_as_slow(model, file, limits, explore(model, file, limits, rng.between(1, 3)))
 }
 
 // Many shapes fail here, with one preemption or with two, and the first of them isn't the best.
@@ -58,17 +58,14 @@ test "however the workers interleave, the answer and the log are the same" {
   worker_count = each(2, 5)
   outcome = simulate(only: [], () => explore(model, file, limits, worker_count))
   expect outcome is :smallest(_)
-  expect_as_plain(model, file, limits, outcome)
+  expect_same_outcome_as_slow(model, file, limits, outcome)
 }
-
-// There's room for the orders of one thread, or of two whose calls don't overlap.
-const cramped = Room { order_words: 40 }
 
 test "a size with a candidate that can't be decided is never cleared" {
   file = schedule.parse("thread A: enqueue 1, enqueue 2\nthread B: dequeue")
   limits = Limits { operations: 3, preemptions: none }
   expect explore(two_locks(2), file, limits, each(1, 3), cramped) is :undecided
-  expect Log.lines == cleared_lines(1)
+  expect logged() == cleared(1)
 }
 
 test "a candidate that can't be decided doesn't matter if it's beyond the limits" {

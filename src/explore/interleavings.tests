@@ -4,8 +4,9 @@ import ../checkers/proved_checker
 import ../queue/model { End, Sync }
 import ../queue/simulator { Operation, Simulator }
 import ../testing/designs { aba, two_locks, unguarded }
-import ../testing/samples
-import ./plain
+import ../testing/exploring { cramped }
+import ../testing/samples { random_model, random_operations, random_run }
+import ./slow_explore
 
 fn program_of(model: Model, operations: [Operation], room: Room = Room {}) -> Program {
   var calls = List.filled(3, List<Call>())
@@ -13,9 +14,9 @@ fn program_of(model: Model, operations: [Operation], room: Room = Room {}) -> Pr
   Program(model, calls, room)
 }
 
-fn expect_as_plain(model: Model, operations: [Operation], limit: Int, room: Room) {
+fn expect_same_run_as_slow(model: Model, operations: [Operation], limit: Int, room: Room) {
   program = program_of(model, operations, room)
-  expected = plain.first_failing_run(model, ["A", "B", "C"], operations, limit)
+  expected = slow_explore.first_failing_run(model, ["A", "B", "C"], operations, limit)
   expect program.fewest_preemptions(limit) == expected.map(run => run.cost().preemptions)
   if expected is some(run) {
     expect program.first_failure(run.cost().preemptions)
@@ -28,26 +29,26 @@ test "it finds the run that trying each one finds, however little room it has" (
 
   var rng = random.new(seed)
   (size, thread_count, limit) = each((4, 3, 2), (4, 2, 3), (6, 3, 1))
-  model = plain.random_model(edit rng)
-  operations = plain.random_operations(edit rng, size, thread_count, 4)
+  model = random_model(edit rng)
+  operations = random_operations(edit rng, size, thread_count, 4)
   state_bytes = [0, 10_000, 1 << 20][rng.below(3)]
-  expect_as_plain(model, operations, limit, Room { state_bytes })
+  expect_same_run_as_slow(model, operations, limit, Room { state_bytes })
 }
 
 test "that holds when threads make the same calls, with or without the same values" (seed: u64) {
   set_time_limit(120s)
 
   var rng = random.new(seed)
-  model = plain.random_model(edit rng)
+  model = random_model(edit rng)
   value_count = each(2, 4, 1000)
   var operations = List<Operation>()
-  for first in plain.random_operations(edit rng, 2, 1, value_count) {
+  for first in random_operations(edit rng, 2, 1, value_count) {
     second: Call = if first.call is :dequeue { :dequeue } else { :enqueue(rng.below(value_count)) }
     operations.extend([first, Operation { thread: 2, call: second }])
   }
 
   operations.push(Operation { thread: 1, call: :dequeue })
-  expect_as_plain(model, operations, 2, Room {})
+  expect_same_run_as_slow(model, operations, 2, Room {})
 }
 
 test "threads are only twins if their values can trade places" {
@@ -58,9 +59,9 @@ test "threads are only twins if their values can trade places" {
 
 test "whatever a random run can show, it finds with no more preemptions" (seed: u64) {
   var rng = random.new(seed)
-  model = plain.random_model(edit rng)
+  model = random_model(edit rng)
   for _ in 0..10 {
-    run = samples.random_run(edit rng, model, 5)
+    run = random_run(edit rng, model, 5)
     if proved_checker.find_violation(model.capacity, [], run.history) is none { continue }
     expect program_of(model, run.operations).fewest_preemptions(run.cost().preemptions) is not none
   }
@@ -75,7 +76,7 @@ test "a fault that takes four preemptions is found with any limit that allows th
 
 test "a run with too many orders is handed back as undecided, and isn't passed over" {
   calls: List<List<Call>> = [[:enqueue(1)], [:dequeue]]
-  program = Program(two_locks(2), calls, Room { order_words: 40 })
+  program = Program(two_locks(2), calls, cramped)
   expect Program(two_locks(2), calls).fewest_preemptions(9) is none
   expect program.fewest_preemptions(9) == 1
   expect not program.first_failure(1).is_decided

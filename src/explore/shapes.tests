@@ -1,17 +1,12 @@
 import random
-import ../queue/schedule
-import ./plain
+import ../testing/exploring { choices, listing_of, shape_of }
+import ../testing/samples { random_operations }
 
 fn all_shapes(listing: Listing, size: Size) -> List<List<Size>> {
   var shapes = Shapes(size), all = List<List<Size>>()
   while shapes.next(listing) is some(shape) { all.push(shape) }
   expect shapes.next(listing) is none
   all
-}
-
-fn listing_of(text: Str) -> Listing {
-  file = schedule.parse(text)
-  Listing(file.threads.size, file.operations)
 }
 
 test "operations are numbered thread by thread, and each shape has the earliest of them" {
@@ -55,24 +50,18 @@ fn what_matters(listing: Listing, kept: [Size]) -> List<Text> {
     .sorted()
 }
 
-fn shape_of(listing: Listing, kept: [Size]) -> List<(Size, Bool)> {
-  kept.map(
-    number => (listing.operations[number].thread, listing.operations[number].call is :dequeue)
-  )
-}
-
 test "the first choice that makes any calls has a shape that's listed" (seed: u64) {
   var rng = random.new(seed)
   thread_count = rng.between(1, 5)
   value_count = each(1, 3, 12, 1000)
-  listing = Listing(thread_count, plain.random_operations(edit rng, 9, thread_count, value_count))
+  listing = Listing(thread_count, random_operations(edit rng, 9, thread_count, value_count))
   for size in 1..=9 {
     shapes = all_shapes(listing, size)
     listed = Set.of(shapes.map(kept => shape_of(listing, kept)))
     expect shapes.is_sorted() and listed.size == shapes.size
 
     var seen = Set<List<Text>>(), seen_shapes = Set<List<(Size, Bool)>>()
-    for kept in plain.choices(9, size) {
+    for kept in choices(9, size) {
       shape = shape_of(listing, kept)
       if seen.add(what_matters(listing, kept)) { expect listed.has(shape) }
       if seen_shapes.add(shape) and listed.has(shape) { expect shapes.has(kept) }

@@ -1,9 +1,8 @@
 import random
 import ../checkers/proved_checker
-import ../explore/plain
 import ../queue/model { End }
 import ../testing/designs { late_read, unguarded }
-import ../testing/samples { random_run, replay_text }
+import ../testing/samples { random_model, random_run, replay_text }
 
 test "interrupted operations are shown step by step, and undecided candidates are counted" {
   model = Model { capacity: 2, enqueue: End { sync: :plain }, dequeue: End { sync: :cas } }
@@ -137,7 +136,7 @@ fn with_low_bytes(text: Str) -> Text {
 // The values are all different, but have only a few low bytes between them.
 test "with bytes, a report still fails, and has low bytes unless they would pass" (seed: u64) {
   var rng = random.new(seed)
-  model = plain.random_model(edit rng)
+  model = random_model(edit rng)
   for size in 2..12 {
     var drawn = random_run(edit rng, model, size).schedule()
     for at in 0..size {

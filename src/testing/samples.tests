@@ -1,6 +1,7 @@
-// Runs that several modules' tests use.
+// Runs, models and operations that several modules' tests make, most of them at random.
 import random
-import ../queue/model { Model }
+import ../queue/history { Call }
+import ../queue/model { End, Model, Order, Sync }
 import ../queue/replay { Run, replay }
 import ../queue/schedule
 import ../queue/simulator { Operation, Simulator }
@@ -20,4 +21,31 @@ pub fn random_run(edit rng: random.Rng, model: Model, size: Int) -> Run {
   }
 
   Run(["A", "B", "C"], simulator)
+}
+
+// A small queue, so that a few operations can fill it and wrap its counters.
+pub fn random_model(edit rng: random.Rng) -> Model {
+  capacity = rng.between(1, 2)
+  Model {
+    capacity,
+    enqueue: random_end(edit rng),
+    dequeue: random_end(edit rng),
+    counters_wrap_at: if rng.chance(0.5) { 2 * capacity } else { none },
+  }
+}
+
+fn random_end(edit rng: random.Rng) -> End {
+  End { sync: Sync.all[rng.below(3)], order: Order.all[rng.below(2)] }
+}
+
+pub fn random_operations(
+  edit rng: random.Rng,
+  size: Int,
+  thread_count: Int,
+  value_count: Int,
+) -> List<Operation> {
+  List.filled_by(size, _ => {
+    call: Call = if rng.chance(0.6) { :enqueue(rng.below(value_count)) } else { :dequeue }
+    Operation { thread: rng.below(thread_count), call }
+  })
 }

@@ -1,12 +1,11 @@
 // A slow version of `explore`, from the words of its rules. It runs each candidate on the
 // simulator, and has the proved checker judge it.
-import random
 import ../checkers/proved_checker
-import ../queue/history { Call }
-import ../queue/model { End, Model, Order, Sync }
+import ../queue/model { Model }
 import ../queue/replay { Run }
 import ../queue/schedule { Schedule }
 import ../queue/simulator { Operation, Simulator }
+import ../testing/exploring { choices }
 
 // Of the failing runs of just these operations, the one with the fewest preemptions, and then with
 // the earliest threads.
@@ -42,45 +41,6 @@ fn go_on(model: Model, threads: [Text], simulator: Simulator, preemptions_left: 
   }
 
   none
-}
-
-// A small queue, so that a few operations can fill it and wrap its counters.
-pub fn random_model(edit rng: random.Rng) -> Model {
-  capacity = rng.between(1, 2)
-  Model {
-    capacity,
-    enqueue: random_end(edit rng),
-    dequeue: random_end(edit rng),
-    counters_wrap_at: if rng.chance(0.5) { 2 * capacity } else { none },
-  }
-}
-
-fn random_end(edit rng: random.Rng) -> End {
-  End { sync: Sync.all[rng.below(3)], order: Order.all[rng.below(2)] }
-}
-
-pub fn random_operations(
-  edit rng: random.Rng,
-  size: Int,
-  thread_count: Int,
-  value_count: Int,
-) -> List<Operation> {
-  List.filled_by(size, _ => {
-    call: Call = if rng.chance(0.6) { :enqueue(rng.below(value_count)) } else { :dequeue }
-    Operation { thread: rng.below(thread_count), call }
-  })
-}
-
-// Each rising list of `size` numbers from `from` up to `count`, with the lower numbers first.
-pub fn choices(count: Int, size: Int, from: Int = 0) -> List<List<Size>> {
-  if size == 0 { return [[]] }
-
-  var all = List<List<Size>>()
-  for first in from..count {
-    for rest in choices(count, size - 1, first + 1) { all.push([Size(first)] + rest) }
-  }
-
-  all
 }
 
 // The failing candidate that the rules say to report.
