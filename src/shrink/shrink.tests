@@ -1,5 +1,6 @@
 import random
 import system { FakeLog }
+import ../checkers/fast_checker { Effort }
 import ../checkers/proved_checker
 import ../queue/cost { Cost }
 import ../queue/model { End }
@@ -10,6 +11,11 @@ import ../testing/samples { random_run, replay_text }
 import ./moves { Span }
 
 with Log = FakeLog.new()
+
+fn counterexample(model: Model, run: Run, effort: Effort = :quick) -> Counterexample {
+  :violated(found) = board.judge(model, run, effort) else panic("this run is known to fail")
+  found
+}
 
 fn failing_start(seed: Int, size: Int) -> Counterexample {
   var rng = random.new(seed)
@@ -65,8 +71,7 @@ test "what's left still fails, and no move makes it smaller" (seed: Int) {
 fn stressed_start(model: Model, seed: Int, run_count: Int) -> Counterexample? {
   workload = stress.Workload { producers: 2, consumers: 2, mixed: 1, operations: 5 }
   :first_failing(run) = stress.find_failure(model, workload, seed, run_count) else return none
-  :violated(start) = board.judge(model, run, :full) else panic("stress found it to fail")
-  start
+  counterexample(model, run, :full)
 }
 
 test "in any design, no move or slide makes the result smaller" (
@@ -90,7 +95,7 @@ test "in any design, no move or slide makes the result smaller" (
 test "each move of a schedule that can't shrink is tried once, by any number of workers" {
   text = "thread A: enqueue 1\nthread B: enqueue 2\nthread C: dequeue, dequeue\nrun A 1\nrun B 4\nrun A 3"
   run = replay_text(unguarded(2), text)
-  :violated(start) = board.judge(unguarded(2), run, :quick) else panic("the enqueue of 2 is lost")
+  start = counterexample(unguarded(2), run)  // The enqueue of 2 is lost.
   worker_count = each(1, 3, 40)
   tried = moves.list_moves(run).size + 1  // Its one switch is also slid, once.
   expect simulate(only: [], () => shrink(unguarded(2), start, worker_count))
@@ -102,7 +107,7 @@ test "each move of a schedule that can't shrink is tried once, by any number of 
 test "the search isn't done until every worker is idle on the same best" {
   start = failing_start(0, 16)
   smallest = shrink(unguarded(2), start, 1).smallest
-  :violated(better) = board.judge(unguarded(2), smallest, :quick) else panic("the result fails")
+  better = counterexample(unguarded(2), smallest)
   var state = Board(start, 3, tasks.Notify.new())
   for _ in 0..2 { state.go_idle(start.cost) }
   expect not state.is_done()
@@ -134,7 +139,7 @@ test "sliding the switches later leaves fewer of them" {
     run C 12
     run D 1
     """
-  :violated(start) = board.judge(model, replay_text(model, text), :quick) else panic("D gets 1 too")
+  start = counterexample(model, replay_text(model, text))  // D gets 1 too.
   expect start.cost == Cost { operations: 17, preemptions: 5 }
   expect slide_from(model, start).cost == Cost { operations: 17, preemptions: 3 }
   expect slide_from(model, start).run == slid(model, start.run)
@@ -151,7 +156,7 @@ test "of the ways in which a long recording fails, a short one is kept" {
   workload = stress.Workload { producers: 2, consumers: 2, mixed: 0, operations: 250 }
   :first_failing(run) =
     stress.find_failure(model, workload, each(0..3), 100) else panic("this design is faulty")
-  :violated(start) = board.judge(model, run, :full) else panic("stress found it to fail")
+  start = counterexample(model, run, :full)
   expect shrink(model, start, 1).smallest.cost().operations <= 4
 }
 
@@ -218,9 +223,7 @@ fn easy_fault_then_hard_one() -> Counterexample {
   text.add("thread A: enqueue 501, enqueue 500\nthread C: dequeue\nthread D: dequeue\n")
   text.add("run C 3\nrun A 4\nrun D 3\nrun A 4\nrun C 1\nrun D 1\n")
   text.add("thread C: dequeue\nthread D: dequeue\nrun C 3\nrun D 4\nrun C 1\n".repeat(31))
-  :violated(start) =
-    board.judge(long_queue, replay_text(long_queue, text), :quick) else panic("Y gets garbage")
-  start
+  counterexample(long_queue, replay_text(long_queue, text))
 }
 
 test "a candidate that can't be decided is counted, and isn't taken" {
