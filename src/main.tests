@@ -330,7 +330,7 @@ test "wherever a recording is cut, no answer silently rests on steps that it did
   })
 }
 
-test "the number of workers is checked" with scenarios {
+test "shrink refuses a number of workers that's out of range" with scenarios {
   with_tool(() => {
     write_file("in", recording)
     expect run_command("shrink early-claim.json in --workers {each(0, 257)}").exit_code == 2
@@ -816,7 +816,8 @@ test "wherever a recording is cut, explore answers for all of its operations or 
   })
 }
 
-test "without that line, part of a recording can be explored" with scenarios {
+test "without the line that stress writes first, part of a recording can be explored"
+    with scenarios {
   part = aba_producers().cut('\n').1 else panic("there are three lines")
   expect explored(aba, part, "--operations 7") == CommandResult {
     exit_code: 1,

@@ -22,7 +22,7 @@ fn expect_agreement(capacity: Int, history: [Entry]) {
   }
 }
 
-test "it agrees with the proved checker on made-up histories" (seed: u64) {
+test "the fast checker agrees with the proved one on made-up histories" (seed: u64) {
   var rng = random.new(seed)
   for _ in 0..20 {
     capacity = rng.between(1, 4)
@@ -31,13 +31,13 @@ test "it agrees with the proved checker on made-up histories" (seed: u64) {
 }
 
 // Nothing else checks a recording that this calls linearizable.
-test "it agrees with the proved checker on longer histories" (seed: u64) {
+test "the fast checker agrees with the proved one on longer histories" (seed: u64) {
   var rng = random.new(seed)
   capacity = rng.between(1, 4)
   expect_agreement(capacity, doubtful_history(edit rng, capacity, 60))
 }
 
-test "it agrees with the proved checker on simulated runs" (
+test "the fast checker agrees with the proved one on simulated runs" (
   seed: u64,
   tail_end: End,
   head_end: End,
@@ -63,7 +63,7 @@ fn with_few_values(edit rng: random.Rng, history: [Entry]) -> List<Entry> {
   entries
 }
 
-test "it agrees with the proved checker when there are few values" (
+test "the fast checker agrees with the proved one when there are few values" (
   seed: u64,
   tail_end: End,
   head_end: End,
@@ -125,7 +125,7 @@ test "overtaking is seen without a search, unless the item that's overtaken is a
   expect to_events(history[..size]) is some(events) and has_overtaking(events) == is_seen
 }
 
-test "so is an item that overtakes another, when each value is enqueued twice" {
+test "overtaking is found behind a long queue, even when each value is enqueued twice" {
   var ending = List<Entry>()
   for at, value in [500, 500, 501, 501] {
     ending.push(enqueue(value, :ok, 400 + at, 400 + at))
@@ -136,7 +136,7 @@ test "so is an item that overtakes another, when each value is enqueued twice" {
   expect check(120, long_queue_then(ending), :quick) == :violated
 }
 
-test "it gives up on a fault that only shows after trying each order of a long queue" {
+test "the fast checker gives up on a fault that only shows in trying each order of a long queue" {
   // The dequeues overlap, so they may seem to be in order. But 620 only fits once 500 has left.
   var ending = List.filled_by(120, at => enqueue(500 + at, :ok, 400 + at, 400 + at))
   ending.extend([

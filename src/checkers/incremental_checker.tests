@@ -52,7 +52,7 @@ test "histories that leave the same choices have equal orders" {
   expect overlapping != follow(2, [enqueue(1, :ok, 0, 1), enqueue(2, :ok, 2, 3)], later_dequeues: 2)
 }
 
-test "so do histories that only differ in items that no dequeue will reach" {
+test "histories that only differ in items that no dequeue will reach have equal orders" {
   later_dequeues = each(0..=3)
   first = [enqueue(1, :ok, 0, 0), enqueue(2, :ok, 1, 1), enqueue(3, :ok, 2, 2)]
   second = [enqueue(1, :ok, 0, 0), enqueue(3, :ok, 1, 1), enqueue(2, :ok, 2, 2)]
@@ -67,7 +67,7 @@ test "a call that could as well go later isn't placed early" {
     == start.after(2, [:enqueue(1), none], 0, :ok)
 }
 
-test "it gives up on too many orders, and doesn't take that back" {
+test "the incremental checker gives up on too many orders, and doesn't take that back" {
   overlapping = List.filled_by(4, value => enqueue(value, :ok, 0, 9))
   expect follow(4, overlapping) is :possible(_)
   expect follow(4, overlapping + [dequeue(:garbage, 10, 11)], 200) is :too_many

@@ -77,7 +77,7 @@ test "an enqueue isn't blamed for the room that a faulty dequeue made" {
     == Violation { culprit: wrong, items: [1], expected: :value(1) }
 }
 
-test "of two that end together, the one that can't be explained is blamed" {
+test "of two operations that end together, the one that can't be explained is blamed" {
   wrong = dequeue(:garbage, 0, 1)
   expect find_violation(1, [], [dequeue(:empty, 0, 1), wrong])?.culprit == wrong
 }

@@ -15,7 +15,7 @@ fn try_choice(model: Model, listing: Listing, kept: [Size]) -> Choice? {
   Choice { preemptions: try Program(model, calls).fewest_preemptions(3), kept }
 }
 
-test "it finds the best of all the choices that have a shape" (seed: u64) {
+test "the chooser finds the best of all the choices that have a shape" (seed: u64) {
   set_time_limit(120s)
 
   var rng = random.new(seed)

@@ -31,7 +31,7 @@ fn random_file(edit rng: random.Rng, size: Int) -> Schedule {
   }
 }
 
-test "it reports what trying every candidate does, and clears just the sizes below that" (
+test "explore reports what trying every candidate does, and clears just the sizes below that" (
   seed: u64,
 ) {
   set_time_limit(120s)
@@ -75,7 +75,7 @@ test "a candidate that can't be decided doesn't matter if it's beyond the limits
   expect explore(two_locks(2), file, limits, 1, cramped) is :nothing_fails
 }
 
-test "nor does it matter if one that fails comes before it" {
+test "a candidate that can't be decided doesn't matter if one that fails comes before it" {
   model = Model { ..two_locks(2), dequeue: End { sync: :plain } }
   limits = Limits { operations: 3, preemptions: none }
   room = Room { order_words: 70 }  // Two calls may overlap, unless there's a third thread.

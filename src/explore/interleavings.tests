@@ -24,7 +24,7 @@ fn expect_same_run_as_slow(model: Model, operations: [Operation], limit: Int, ro
   }
 }
 
-test "it finds the run that trying each one finds, however little room it has" (seed: u64) {
+test "the searches find the run that trying each one finds, with however little room" (seed: u64) {
   set_time_limit(120s)
 
   var rng = random.new(seed)
@@ -35,7 +35,9 @@ test "it finds the run that trying each one finds, however little room it has" (
   expect_same_run_as_slow(model, operations, limit, Room { state_bytes })
 }
 
-test "that holds when threads make the same calls, with or without the same values" (seed: u64) {
+test "the searches find the right run when threads make the same calls, whatever their values" (
+  seed: u64,
+) {
   set_time_limit(120s)
 
   var rng = random.new(seed)
@@ -57,7 +59,7 @@ test "threads are only twins if their values can trade places" {
   expect Program(unguarded(2), calls).twins == [none, none, 0, none, 1, 2, none]
 }
 
-test "whatever a random run can show, it finds with no more preemptions" (seed: u64) {
+test "a failure that a random run shows is found with no more preemptions" (seed: u64) {
   var rng = random.new(seed)
   model = random_model(edit rng)
   for _ in 0..10 {

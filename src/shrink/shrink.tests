@@ -62,7 +62,7 @@ fn expect_fully_shrunk(model: Model, run: Run) {
   }
 }
 
-test "what's left still fails, and no move makes it smaller" (seed: Int) {
+test "shrink's result still fails, and no move makes it smaller" (seed: Int) {
   outcome = shrink(unguarded(2), failing_start(seed, 16), each(1, 3))
   expect_fully_shrunk(unguarded(2), outcome.smallest)
 }
@@ -200,7 +200,7 @@ test "however the workers interleave, the best only shrinks, and the log follows
   interleave_workers(unguarded(2), failing_start(each(0..3), 10))
 }
 
-test "that holds with locks, compare-and-swap and counters that wrap too" {
+test "with locks, cas or counters that wrap, the best only shrinks, and the log follows it" {
   model = each(early_claim(2), overflowing(1), aba(1))
   interleave_workers(model, stressed_start(model, 1, 5000) else panic("this design is faulty"))
 }
