@@ -1,38 +1,45 @@
 // These tests run the real main on a simulated machine.
 import json
 import random
-import server/scenarios { CommandResult, run_command, write_file }
+import server/scenarios { CommandResult, run_command }
 import ./checkers/fast_checker
 import ./checkers/proved_checker
 import ./queue/model { End }
 import ./queue/schedule { Burst, Schedule }
 import ./queue/simulator { Simulator }
-import ./testing/designs
+import ./testing/designs {
+  aba, counters_first, early_claim, late_read, mended_aba, overflowing, two_locks, unguarded,
+}
 import ./testing/exploring { cleared, cramped }
 import ./testing/samples
 
-const early_claim: [u8] = embed "../examples/early-claim.json"
-const two_locks: [u8] = embed "../examples/two-locks.json"
+// Runs the command line on a new machine that has just these files.
+fn run_tool(arguments: Str, files: [(Str, [u8])]) -> CommandResult {
+  var result = CommandResult {}
+  scenarios.run(main, autostart: false, files: files, () => { result = run_command(arguments) })
+  result
+}
 
-fn with_tool(scene: fn()) {
-  files: List<(Str, [u8])> = [
-    ("early-claim.json", early_claim),
-    ("two-locks.json", two_locks),
-    ("no-room.json", `{"capacity": 0, "enqueue": {"sync": "cas"}, "dequeue": {"sync": "cas"}}`),
-  ]
-  scenarios.run(main, autostart: false, files: files, scene)
+fn stressed(model: Model, options: Str = "") -> CommandResult {
+  run_tool("stress m.json {options}", [("m.json", json.encode(model))])
+}
+
+fn shrunk(model: Model, text: Str, options: Str = "", path: Str = "s.txt") -> CommandResult {
+  run_tool("shrink m.json '{path}' {options}", [("m.json", json.encode(model)), (path, text)])
+}
+
+fn explored(model: Model, text: Str, options: Str = "") -> CommandResult {
+  run_tool("explore m.json s.txt {options}", [("m.json", json.encode(model)), ("s.txt", text)])
 }
 
 test "stress prints a schedule that fails, and the same one for the same seed" with scenarios {
-  with_tool(() => {
-    arguments = "stress early-claim.json --operations 10 --producers 1 --mixed 1"
-    printed = run_command(arguments).stdout
-    run = samples.replay_text(model.parse(early_claim), printed)
-    expect run.threads == ["P1", "C1", "C2", "M1"] and run.operations.size == 40
-    expect fast_checker.check(8, run.history, :quick) == :violated
-    expect run_command(arguments) == CommandResult { stdout: printed }
-    expect run_command("{arguments} --seed 2").stdout != printed
-  })
+  options = "--operations 10 --producers 1 --mixed 1"
+  printed = stressed(early_claim(8), options).stdout
+  run = samples.replay_text(early_claim(8), printed)
+  expect run.threads == ["P1", "C1", "C2", "M1"] and run.operations.size == 40
+  expect fast_checker.check(8, run.history, :quick) == :violated
+  expect stressed(early_claim(8), options) == CommandResult { stdout: printed }
+  expect stressed(early_claim(8), "{options} --seed 2").stdout != printed
 }
 
 test "stress prints the run's size, then its threads, and then its steps" with scenarios {
@@ -47,40 +54,31 @@ test "stress prints the run's size, then its threads, and then its steps" with s
     run C1 8
 
     """
-  with_tool(() => {
-    options = "--producers 1 --consumers 1 --mixed 1 --operations 2 --seed 3"
-    expect run_command("stress early-claim.json {options}") == CommandResult { stdout: printed }
-  })
+  options = "--producers 1 --consumers 1 --mixed 1 --operations 2 --seed 3"
+  expect stressed(early_claim(8), options) == CommandResult { stdout: printed }
 }
 
 test "stress says when it finds nothing" with scenarios {
-  with_tool(() => {
-    options = each("--operations 10", "--operations 0", "--producers 0 --consumers 0")
-    expect run_command("stress two-locks.json --runs 20 {options}")
-      == CommandResult { exit_code: 1, stderr: "qshrink: no failure in 20 runs\n" }
-  })
+  options = each("--operations 10", "--operations 0", "--producers 0 --consumers 0")
+  expect stressed(two_locks(8), "--runs 20 {options}")
+    == CommandResult { exit_code: 1, stderr: "qshrink: no failure in 20 runs\n" }
 }
 
 test "a missing or invalid model is refused" with scenarios {
-  with_tool(() => {
-    expect run_command("stress x")
-      == CommandResult { exit_code: 2, stderr: "qshrink: \"x\": no such file or folder\n" }
-    expect run_command("stress no-room.json") == CommandResult {
-      exit_code: 2,
-      stderr: "qshrink: no-room.json: \"capacity\": must be at least 1\n",
-    }
-  })
+  expect run_tool("stress x", [])
+    == CommandResult { exit_code: 2, stderr: "qshrink: \"x\": no such file or folder\n" }
+
+  no_room = `{"capacity": 0, "enqueue": {"sync": "cas"}, "dequeue": {"sync": "cas"}}`
+  expect run_tool("stress m.json", [("m.json", no_room)])
+    == CommandResult { exit_code: 2, stderr: "qshrink: m.json: \"capacity\": must be at least 1\n" }
 }
 
 test "a model whose counters wrap in the middle of a lap is refused" with scenarios {
   source = `{"capacity": 4, "counters_wrap_at": 6, "enqueue": {"sync": "lock"}, "dequeue": {"sync": "cas"}}`
-  with_tool(() => {
-    write_file("m.json", source)
-    expect run_command("stress m.json") == CommandResult {
-      exit_code: 2,
-      stderr: "qshrink: m.json: counters_wrap_at must be a multiple of capacity, and larger than it\n",
-    }
-  })
+  expect run_tool("stress m.json", [("m.json", source)]) == CommandResult {
+    exit_code: 2,
+    stderr: "qshrink: m.json: counters_wrap_at must be a multiple of capacity, and larger than it\n",
+  }
 }
 
 const recording = """
@@ -118,18 +116,14 @@ const early_claim_report = """
   """
 
 test "shrink reports the schedule, its history, the culprit and the count" with scenarios {
-  with_tool(() => {
-    write_file("recorded", recording)
-    expect run_command("shrink early-claim.json recorded --workers 1") == CommandResult {
-      stdout: early_claim_report,
-      stderr: "warn: recorded stops early, after 16 steps, with 1 operation unfinished\n"
-        + "info: improved operations=2 preemptions=1\n",
-    }
-  })
+  expect shrunk(early_claim(8), recording, "--workers 1") == CommandResult {
+    stdout: early_claim_report,
+    stderr: "warn: s.txt stops early, after 16 steps, with 1 operation unfinished\n"
+      + "info: improved operations=2 preemptions=1\n",
+  }
 }
 
 test "shrink blames an enqueue that succeeds when the queue is full" with scenarios {
-  source = `{"capacity": 1, "enqueue": {"sync": "plain"}, "dequeue": {"sync": "plain"}}`
   text = """
     thread A: enqueue 1
     thread B: enqueue 2
@@ -164,19 +158,16 @@ test "shrink blames an enqueue that succeeds when the queue is full" with scenar
     # In an order that explains the earlier answers, a plain queue holds [2] and answers full.
 
     """
-  expect shrunk(source, text, "")
+  expect shrunk(unguarded(1), text, "--workers 1")
     == CommandResult { stdout: printed, stderr: "info: improved operations=2 preemptions=1\n" }
 }
 
 test "a report is a schedule that fails, and shrinks no further" with scenarios {
-  with_tool(() => {
-    write_file("recorded", run_command("stress early-claim.json --operations 10").stdout)
-    first = run_command("shrink early-claim.json recorded {each("", "--workers 3")}")
-    write_file("report", first.stdout)
-    second = run_command("shrink early-claim.json report")
-    expect (first.exit_code, second.exit_code, second.stderr) == (0, 0, "")
-    expect second.stdout.cut_text("\n\n").1 == first.stdout.cut_text("\n\n").1
-  })
+  recorded = stressed(early_claim(8), "--operations 10").stdout
+  first = shrunk(early_claim(8), recorded, each("", "--workers 3"))
+  second = shrunk(early_claim(8), first.stdout)
+  expect (first.exit_code, second.exit_code, second.stderr) == (0, 0, "")
+  expect second.stdout.cut_text("\n\n").1 == first.stdout.cut_text("\n\n").1
 }
 
 test "a schedule that can't be shrunk is refused, with the reason" with scenarios {
@@ -186,37 +177,41 @@ test "a schedule that can't be shrunk is refused, with the reason" with scenario
       1,
       "the history is linearizable, so there's nothing to shrink",
     ),
-    ("", 2, "in has no operations"),
-    ("# nothing was recorded\nthread A:\n", 2, "in has no operations"),
+    ("", 2, "s.txt has no operations"),
+    ("# nothing was recorded\nthread A:\n", 2, "s.txt has no operations"),
     (
       "thread A: enqueue 1, dequeue",
       2,
-      "in stops early, after 0 steps, with 2 operations unfinished",
+      "s.txt stops early, after 0 steps, with 2 operations unfinished",
     ),
     (
       "thread A: enqueue 1\nrun A 5",  // It has its answer, but still holds the lock.
       2,
-      "in stops early, after 5 steps, with 1 operation unfinished",
+      "s.txt stops early, after 5 steps, with 1 operation unfinished",
     ),
     (
       "thread A: dequeue\nrun A 4\n".repeat(250) + "thread B: dequeue\n".repeat(1001),
       2,
-      "in stops early, after 1,000 steps, with 1,001 operations unfinished",
+      "s.txt stops early, after 1,000 steps, with 1,001 operations unfinished",
     ),
-    ("thread A:\nrun A 1", 2, "in doesn't fit the model: at step 1, A has finished its operations"),
+    (
+      "thread A:\nrun A 1",
+      2,
+      "s.txt doesn't fit the model: at step 1, A has finished its operations",
+    ),
     (
       "thread A: enqueue 1\nthread B: enqueue 2\nrun A 5\nrun B 1\n",
       2,
-      "in doesn't fit the model: at step 6, B is waiting for a lock",
+      "s.txt doesn't fit the model: at step 6, B is waiting for a lock",
     ),
-    ("\nthread A: push 1", 2, "in: line 2: expected `enqueue INTEGER` or `dequeue`"),
-    (recording, 2, "in doesn't fit the model: at step 22, main has finished its operations"),
+    ("\nthread A: push 1", 2, "s.txt: line 2: expected `enqueue INTEGER` or `dequeue`"),
+    (
+      recording.replace("run main 8", "run main 80"),
+      2,
+      "s.txt doesn't fit the model: at step 22, main has finished its operations",
+    ),
   )
-  with_tool(() => {
-    write_file("in", text.replace("main 8", "main 80"))
-    expect run_command("shrink two-locks.json in")
-      == CommandResult { exit_code, stderr: "qshrink: {message}\n" }
-  })
+  expect shrunk(two_locks(8), text) == CommandResult { exit_code, stderr: "qshrink: {message}\n" }
 }
 
 const two_pairs = "thread P: enqueue 1, enqueue 2\nthread C: dequeue, dequeue\n"
@@ -238,11 +233,8 @@ test "a recording that stops before any fault is refused, and isn't called linea
       "the history is linearizable, so there's nothing to shrink",
     ),
   )
-  with_tool(() => {
-    write_file("s.txt", two_pairs + runs)
-    expect run_command("shrink early-claim.json s.txt --workers 1")
-      == CommandResult { exit_code, stderr: "qshrink: {message}\n" }
-  })
+  expect shrunk(early_claim(8), two_pairs + runs, "--workers 1")
+    == CommandResult { exit_code, stderr: "qshrink: {message}\n" }
 }
 
 const two_pairs_report = """
@@ -276,18 +268,11 @@ test "a recording that stops at the fault is shrunk, with a warning" with scenar
     ("", "warn: ./my s.txt stops early, after 15 steps, with 1 operation unfinished\n"),
     ("run P 1\n", ""),
   )
-  with_tool(() => {
-    write_file("my s.txt", "{two_pairs}run P 4\nrun C 4\nrun P 3\nrun C 4\n{last_run}")
-    expect run_command("shrink early-claim.json './my s.txt' --workers 1") == CommandResult {
-      stdout: two_pairs_report,
-      stderr: "{warning}info: improved operations=2 preemptions=1\n",
-    }
-  })
-}
-
-fn shrink_text(text: Str) -> CommandResult {
-  write_file("in", text)
-  run_command("shrink drawn.json in --workers 1")
+  text = "{two_pairs}run P 4\nrun C 4\nrun P 3\nrun C 4\n{last_run}"
+  expect shrunk(early_claim(8), text, "--workers 1", path: "./my s.txt") == CommandResult {
+    stdout: two_pairs_report,
+    stderr: "{warning}info: improved operations=2 preemptions=1\n",
+  }
 }
 
 // Each cut is compared with the file that also gives the steps that `shrink` would make up.
@@ -301,77 +286,48 @@ test "wherever a recording is cut, no answer silently rests on steps that it did
   var rng = random.new(seed)
   drawn = Model { capacity: 2, enqueue, dequeue }
   run = samples.random_run(edit rng, drawn, 1 + rng.below(6))
-  with_tool(() => {
-    write_file("drawn.json", json.encode(drawn))
 
-    var simulator = Simulator(drawn, run.threads.size, run.operations)
-    var cut = Schedule { threads: run.threads, operations: run.operations }
-    for given, step in run.steps {
-      unfinished = run.operations.size - simulator.history.size
-      words = "in stops early, after {given.with_noun("step", "steps")}, "
-        + "with {unfinished.with_noun("operation", "operations")} unfinished\n"
+  var simulator = Simulator(drawn, run.threads.size, run.operations)
+  var cut = Schedule { threads: run.threads, operations: run.operations }
+  for given, step in run.steps {
+    unfinished = run.operations.size - simulator.history.size
+    words = "s.txt stops early, after {given.with_noun("step", "steps")}, "
+      + "with {unfinished.with_noun("operation", "operations")} unfinished\n"
 
-      finished = samples.replay_text(drawn, cut.to_text())
-      whole = shrink_text(finished.schedule().to_text())
-      expect not whole.stderr.contains("stops early")
+    finished = samples.replay_text(drawn, cut.to_text())
+    whole = shrunk(drawn, finished.schedule().to_text(), "--workers 1")
+    expect not whole.stderr.contains("stops early")
 
-      if proved_checker.find_violation(drawn.capacity, [], finished.history) is none {
-        expect whole.exit_code == 1
-        expect shrink_text(cut.to_text())
-          == CommandResult { exit_code: 2, stderr: "qshrink: {words}" }
-      } else {
-        expect shrink_text(cut.to_text())
-          == CommandResult { stdout: whole.stdout, stderr: "warn: {words}{whole.stderr}" }
-      }
-
-      simulator.step(step.thread)
-      cut.bursts.push(Burst { thread: step.thread, steps: 1 })
+    if proved_checker.find_violation(drawn.capacity, [], finished.history) is none {
+      expect whole.exit_code == 1
+      expect shrunk(drawn, cut.to_text(), "--workers 1")
+        == CommandResult { exit_code: 2, stderr: "qshrink: {words}" }
+    } else {
+      expect shrunk(drawn, cut.to_text(), "--workers 1")
+        == CommandResult { stdout: whole.stdout, stderr: "warn: {words}{whole.stderr}" }
     }
-  })
+
+    simulator.step(step.thread)
+    cut.bursts.push(Burst { thread: step.thread, steps: 1 })
+  }
 }
 
 test "shrink refuses a number of workers that's out of range" with scenarios {
-  with_tool(() => {
-    write_file("in", recording)
-    expect run_command("shrink early-claim.json in --workers {each(0, 257)}").exit_code == 2
-  })
+  expect shrunk(early_claim(8), recording, "--workers {each(0, 257)}").exit_code == 2
 }
 
 // D stalls until the head has wrapped around, and then gets a value that C has already had. C is
 // switched out in the middle of a dequeue in each lap, which costs no more than between two.
 test "a result in which operations overlap in every lap is reported" with scenarios {
-  with_tool(() => {
-    ends = `"enqueue": {"sync": "lock"}, "dequeue": {"sync": "cas"}`
-    write_file("wraps.json", "\{\"capacity\": 2, \"counters_wrap_at\": 64, {ends}}")
+  var text = "thread D: dequeue\n"
+  for value in 1..=64 { text.add("thread P: enqueue {value}\nthread C: dequeue\n") }
+  text.add("run P 12\nrun D 3\nrun C 9\n" + "run P 12\nrun C 8\n".repeat(30))
+  text.add("run P 12\nrun C 7\nrun D 1\n")
 
-    var text = "thread D: dequeue\n"
-    for value in 1..=64 { text.add("thread P: enqueue {value}\nthread C: dequeue\n") }
-    text.add("run P 12\nrun D 3\nrun C 9\n" + "run P 12\nrun C 8\n".repeat(30))
-    write_file("recorded", text + "run P 12\nrun C 7\nrun D 1\n")
-
-    shrunk = run_command("shrink wraps.json recorded --workers 1")
-    expect shrunk.exit_code == 0
-    expect shrunk.stdout.contains("# Smallest: 129 operations, 63 preemptions\n")
-    expect shrunk.stdout.contains("No sequential order explains D's dequeue -> 1,")
-  })
-}
-
-const aba: [u8] = embed "../examples/aba.json"
-const late_read = `{"capacity": 2, "enqueue": {"sync": "lock"}, "dequeue": {"sync": "cas", "order": "counter_first"}}`
-
-fn run_on_files(command: Str, model_source: [u8], text: Str, options: Str) -> CommandResult {
-  var result = CommandResult {}
-  with_tool(() => {
-    write_file("m.json", model_source)
-    write_file("s.txt", text)
-    result = run_command("{command} m.json s.txt {options}")
-  })
-
-  result
-}
-
-fn explored(model_source: [u8], text: Str, options: Str) -> CommandResult {
-  run_on_files("explore", model_source, text, options)
+  result = shrunk(Model { ..aba(2), counters_wrap_at: 64 }, text, "--workers 1")
+  expect result.exit_code == 0
+  expect result.stdout.contains("# Smallest: 129 operations, 63 preemptions\n")
+  expect result.stdout.contains("No sequential order explains D's dequeue -> 1,")
 }
 
 // This is where `shrink` stops, with the model in aba.json.
@@ -388,8 +344,6 @@ const shrunk_aba = """
   """
 
 test "explore finds 2 operations where shrink stops at 10" with scenarios {
-  end = `{"sync": "cas", "order": "counter_first"}`
-  source = "\{\"capacity\": 8, \"enqueue\": {end}, \"dequeue\": {end}}"
   text = """
     thread P1: enqueue 99, enqueue 122, enqueue 127, enqueue 129, enqueue 130, enqueue 131, enqueue 134, enqueue 137, enqueue 161
     thread C2: dequeue
@@ -422,11 +376,11 @@ test "explore finds 2 operations where shrink stops at 10" with scenarios {
     # In an order that explains the earlier answers, a plain queue holds [99] and answers 99.
 
     """
-  expect explored(source, text, "") == CommandResult { stdout: printed, stderr: cleared(1) }
+  expect explored(counters_first(8), text) == CommandResult { stdout: printed, stderr: cleared(1) }
 }
 
 test "explore finds an enqueue that overwrites a slot before its cas fails" with scenarios {
-  source = `{"capacity": 4, "enqueue": {"sync": "cas"}, "dequeue": {"sync": "lock"}}`
+  model = Model { ..two_locks(4), enqueue: End { sync: :cas } }
   text = """
     thread A: enqueue 1
     thread B: enqueue 2
@@ -464,7 +418,7 @@ test "explore finds an enqueue that overwrites a slot before its cas fails" with
     # In an order that explains the earlier answers, a plain queue holds [2] and answers 2.
 
     """
-  expect explored(source, text, "") == CommandResult { stdout: printed, stderr: cleared(3) }
+  expect explored(model, text) == CommandResult { stdout: printed, stderr: cleared(3) }
 }
 
 test "explore takes fewer operations, even if they need more preemptions" with scenarios {
@@ -517,7 +471,7 @@ test "explore takes fewer operations, even if they need more preemptions" with s
     # In an order that explains the earlier answers, a plain queue holds [268, 269] and answers 268.
 
     """
-  expect explored(aba, shrunk_aba, "--workers 1")
+  expect explored(aba(2), shrunk_aba, "--workers 1")
     == CommandResult { stdout: printed, stderr: cleared(6) }
 }
 
@@ -565,7 +519,7 @@ test "explore keeps within a limit on preemptions, and needs no run lines" with 
     # In an order that explains the earlier answers, a plain queue holds [] and answers empty.
 
     """
-  expect explored(aba, text, "--preemptions 2")
+  expect explored(aba(2), text, "--preemptions 2")
     == CommandResult { stdout: printed, stderr: cleared(8) }
 }
 
@@ -611,7 +565,8 @@ test "explore breaks ties by the order in which the file names its threads" with
     # In an order that explains the earlier answers, a plain queue holds [3, 5] and answers 3.
 
     """
-  expect explored(aba, text, "--workers 7") == CommandResult { stdout: printed, stderr: cleared(6) }
+  expect explored(aba(2), text, "--workers 7")
+    == CommandResult { stdout: printed, stderr: cleared(6) }
 }
 
 test "a thread line with no operations fixes that thread's place in explore's ties" with scenarios {
@@ -645,7 +600,7 @@ test "a thread line with no operations fixes that thread's place in explore's ti
     # In an order that explains the earlier answers, a plain queue holds [2] and answers 2.
 
     """
-  expect explored(early_claim, text, "") == CommandResult { stdout: printed, stderr: cleared(1) }
+  expect explored(early_claim(8), text) == CommandResult { stdout: printed, stderr: cleared(1) }
 }
 
 test "explore passes over equal values that hide a failure, and doesn't warn of an early stop"
@@ -691,13 +646,12 @@ test "explore passes over equal values that hide a failure, and doesn't warn of 
     # In an order that explains the earlier answers, a plain queue holds [7, 7] and answers 7.
 
     """
-  expect explored(late_read, text, "--operations 4")
+  expect explored(late_read(2), text, "--operations 4")
     == CommandResult { stdout: printed, stderr: cleared(3) }
 }
 
 test "a mended model is tried on the old failure, whose run lines no longer fit" with scenarios {
-  mended = aba.replace("cas", "lock")
-  expect explored(mended, shrunk_aba, "--operations 20") == CommandResult {
+  expect explored(mended_aba(2), shrunk_aba, "--operations 20") == CommandResult {
     exit_code: 1,
     stderr: cleared(9)
       + "qshrink: nothing fails with up to 9 operations and any number of preemptions\n",
@@ -721,23 +675,20 @@ test "explore says when nothing fails within the limits" with scenarios {
       "2 operations and up to 9,223,372,036,854,775,807 preemptions",
     ),
   )
-  expect explored(aba, text, options) == CommandResult {
+  expect explored(aba(2), text, options) == CommandResult {
     exit_code: 1,
     stderr: "{cleared(count)}qshrink: nothing fails with up to {limits}\n",
   }
 }
 
 test "explore's report can be passed to either command" with scenarios {
-  with_tool(() => {
-    write_file("recorded", run_command("stress early-claim.json").stdout)
-    first = run_command("explore early-claim.json recorded").stdout
-    expect first.starts_with("# Limits: up to 1,000 operations and any number of preemptions\n")
+  recorded = stressed(early_claim(8)).stdout
+  first = explored(early_claim(8), recorded).stdout
+  expect first.starts_with("# Limits: up to 1,000 operations and any number of preemptions\n")
 
-    write_file("report", first)
-    again = run_command("{each("shrink", "explore")} early-claim.json report")
-    expect again.exit_code == 0 and not again.stderr.contains("warn")
-    expect again.stdout.cut_text("\n\n").1 == first.cut_text("\n\n").1
-  })
+  again = each(shrunk(early_claim(8), first), explored(early_claim(8), first))
+  expect again.exit_code == 0 and not again.stderr.contains("warn")
+  expect again.stdout.cut_text("\n\n").1 == first.cut_text("\n\n").1
 }
 
 test "explore refuses a file as shrink does" with scenarios {
@@ -753,18 +704,12 @@ test "explore refuses a file as shrink does" with scenarios {
     ("thread A: dequeue\nrun A 0", "s.txt: line 2: the number of steps must be at least 1"),
     ("thread A: dequeue\nrun B 1", "s.txt: line 2: no earlier line gives this thread's operations"),
   )
-  expect explored(aba, text, "") == CommandResult { exit_code: 2, stderr: "qshrink: {message}\n" }
+  expect explored(aba(2), text) == CommandResult { exit_code: 2, stderr: "qshrink: {message}\n" }
 }
 
 // The first three lines that `stress` writes for aba.json, which have only the producers.
 fn aba_producers() -> Text {
-  var text = ""
-  with_tool(() => {
-    write_file("m.json", aba)
-    text = run_command("stress m.json").stdout.lines()[..3].map(line => "{line}\n").join("")
-  })
-
-  text
+  stressed(aba(2)).stdout.lines()[..3].map(line => "{line}\n").join("")
 }
 
 const twelve = """
@@ -776,18 +721,18 @@ const twelve = """
   """
 
 test "explore refuses a recording with fewer operations than its first line gives" with scenarios {
-  (source, text, options, counts) = each(
-    (aba, aba_producers(), "--operations 7", "500 of the 1,000"),
-    (early_claim, copy twelve.trim_suffix(", dequeue"), "--bytes", "11 of the 12"),
+  (model, text, options, counts) = each(
+    (aba(2), aba_producers(), "--operations 7", "500 of the 1,000"),
+    (early_claim(8), copy twelve.trim_suffix(", dequeue"), "--bytes", "11 of the 12"),
     (
-      early_claim,
+      early_claim(8),
       "\u{feff}# 3 operations, 1 preemption, 12 steps  \r\n"
         + "thread P: enqueue 1\r\nthread C: dequeue\r\n",
       "",
       "2 of the 3",
     ),
   )
-  expect explored(source, text, options) == CommandResult {
+  expect explored(model, text, options) == CommandResult {
     exit_code: 2,
     stderr: "qshrink: s.txt has {counts} operations that its first line gives\n",
   }
@@ -799,27 +744,24 @@ test "wherever a recording is cut, explore answers for all of its operations or 
 ) with scenarios {
   set_time_limit(120s)
 
-  with_tool(() => {
-    workload = "--producers 1 --consumers 1 --mixed {Int(mixed)} --operations 2"
-    whole = run_command("stress early-claim.json {workload} --seed {seed}").stdout
-    count = schedule.parse(whole).operations.size
-    for end in 0..whole.size {
-      write_file("cut", whole[..end])
-      result = run_command("explore early-claim.json cut --workers 1")
-      if (schedule.parse(whole[..end]).operations.size catch _ { 0 }) == count {
-        expect result.stdout.starts_with("# Limits: up to {count} operations and any number")
-      } else {
-        expect (result.exit_code, result.stdout) == (2, "")
-        expect not result.stderr.contains("cleared")
-      }
+  workload = "--producers 1 --consumers 1 --mixed {Int(mixed)} --operations 2"
+  whole = stressed(early_claim(8), "{workload} --seed {seed}").stdout
+  count = schedule.parse(whole).operations.size
+  for end in 0..whole.size {
+    result = explored(early_claim(8), whole[..end], "--workers 1")
+    if (schedule.parse(whole[..end]).operations.size catch _ { 0 }) == count {
+      expect result.stdout.starts_with("# Limits: up to {count} operations and any number")
+    } else {
+      expect (result.exit_code, result.stdout) == (2, "")
+      expect not result.stderr.contains("cleared")
     }
-  })
+  }
 }
 
 test "without the line that stress writes first, part of a recording can be explored"
     with scenarios {
   part = aba_producers().cut('\n').1 else panic("there are three lines")
-  expect explored(aba, part, "--operations 7") == CommandResult {
+  expect explored(aba(2), part, "--operations 7") == CommandResult {
     exit_code: 1,
     stderr: cleared(7)
       + "qshrink: nothing fails with up to 7 operations and any number of preemptions\n",
@@ -828,7 +770,7 @@ test "without the line that stress writes first, part of a recording can be expl
 
 test "a recording with all its operations needs no run lines, and may have more" with scenarios {
   (more, count) = each(("", 12), ("\nthread C2: dequeue", 13))
-  result = explored(early_claim, twelve + more, "")
+  result = explored(early_claim(8), twelve + more)
   expect (result.exit_code, result.stderr) == (0, cleared(1))
   expect result.stdout.starts_with("""
     # Limits: up to {count} operations and any number of preemptions
@@ -843,38 +785,26 @@ test "a recording with all its operations needs no run lines, and may have more"
 }
 
 test "the count in a report's first line isn't that of its file" with scenarios {
-  result = explored(early_claim, early_claim_report, "")
+  result = explored(early_claim(8), early_claim_report)
   expect (result.exit_code, result.stderr) == (0, cleared(1))
   expect result.stdout.cut_text("\n\n").1 == early_claim_report.cut_text("\n\n").1
 }
 
 test "explore refuses a bad option or model" with scenarios {
-  (source, options) = each(
-    (aba, "--operations 0"),
-    (aba, "--preemptions -1"),
-    (aba, "--workers 0"),
-    (aba, "--workers 257"),
-    (aba[1..], ""),
+  result = each(
+    explored(aba(2), recording, "--operations 0"),
+    explored(aba(2), recording, "--preemptions -1"),
+    explored(aba(2), recording, "--workers 0"),
+    explored(aba(2), recording, "--workers 257"),
+    run_tool("explore m.json s.txt", [("m.json", json.encode(aba(2))[1..]), ("s.txt", recording)]),
   )
-  result = explored(source, recording, options)
   expect (result.exit_code, result.stdout) == (2, "") and not result.stderr.contains("cleared")
 }
 
 test "a candidate that explore can't decide gives no report" {
   options = ExploreOptions { operations: none, preemptions: none, workers: 2 }
-  expect run_explore(
-    designs.two_locks(2),
-    schedule.parse(two_pairs),
-    options,
-    cramped,
-  ) fails :undecided(_)
+  expect run_explore(two_locks(2), schedule.parse(two_pairs), options, cramped) fails :undecided(_)
 }
-
-fn shrunk(model_source: [u8], text: Str, options: Str) -> CommandResult {
-  run_on_files("shrink", model_source, text, "--workers 1 {options}")
-}
-
-const plain_four = `{"capacity": 4, "enqueue": {"sync": "plain"}, "dequeue": {"sync": "plain"}}`
 
 test "shrink writes low bytes with --bytes, and only then" with scenarios {
   text = """
@@ -910,8 +840,9 @@ test "shrink writes low bytes with --bytes, and only then" with scenarios {
 
     """
   stderr = "info: improved operations=2 preemptions=1\n"
-  expect shrunk(early_claim, text, "--bytes") == CommandResult { stdout: printed, stderr }
-  expect shrunk(early_claim, text, "")
+  expect shrunk(early_claim(8), text, "--workers 1 --bytes")
+    == CommandResult { stdout: printed, stderr }
+  expect shrunk(early_claim(8), text, "--workers 1")
     == CommandResult { stdout: printed.replace("178", "434"), stderr }
 }
 
@@ -953,9 +884,10 @@ test "--bytes leaves shrink's warning and log alone" with scenarios {
     # In an order that explains the earlier answers, a plain queue holds [] and answers empty.
 
     """
-  stderr = shrunk(plain_four, text, "").stderr
+  stderr = shrunk(unguarded(4), text, "--workers 1").stderr
   expect stderr.starts_with("warn: s.txt stops early")
-  expect shrunk(plain_four, text, "--bytes") == CommandResult { stdout: printed, stderr }
+  expect shrunk(unguarded(4), text, "--workers 1 --bytes")
+    == CommandResult { stdout: printed, stderr }
 }
 
 test "explore writes low bytes, with the columns fitted to them" with scenarios {
@@ -1013,7 +945,7 @@ test "explore writes low bytes, with the columns fitted to them" with scenarios 
     # In an order that explains the earlier answers, a plain queue holds [12, 13] and answers 12.
 
     """
-  expect explored(aba, text, "--bytes") == CommandResult { stdout: printed, stderr: cleared(6) }
+  expect explored(aba(2), text, "--bytes") == CommandResult { stdout: printed, stderr: cleared(6) }
 }
 
 test "--bytes takes negative values, and goes with explore's other options" with scenarios {
@@ -1047,12 +979,11 @@ test "--bytes takes negative values, and goes with explore's other options" with
     # In an order that explains the earlier answers, a plain queue holds [255] and answers 255.
 
     """
-  expect explored(plain_four, text, "--bytes --operations 4 --preemptions 1 --workers 2")
+  expect explored(unguarded(4), text, "--bytes --operations 4 --preemptions 1 --workers 2")
     == CommandResult { stdout: printed, stderr: cleared(3) }
 }
 
 test "--bytes leaves the numbers in threads' names alone" with scenarios {
-  source = `{"capacity": 2, "enqueue": {"sync": "lock"}, "dequeue": {"sync": "lock", "order": "counter_first"}}`
   text = """
     thread tx300: enqueue 300, enqueue 7, enqueue 9223372036854775806
     thread rx1000: dequeue
@@ -1094,15 +1025,12 @@ test "--bytes leaves the numbers in threads' names alone" with scenarios {
     # In an order that explains the earlier answers, a plain queue holds [44, 7] and answers 44.
 
     """
-  expect explored(source, text, "--bytes") == CommandResult { stdout: printed, stderr: cleared(3) }
+  expect explored(overflowing(2), text, "--bytes")
+    == CommandResult { stdout: printed, stderr: cleared(3) }
 }
 
 test "--bytes changes no refusal" with scenarios {
-  expect explored(
-    aba.replace("cas", "lock"),
-    "thread P: enqueue 434, enqueue 500\nthread C: dequeue",
-    "--bytes",
-  )
+  expect explored(mended_aba(2), "thread P: enqueue 434, enqueue 500\nthread C: dequeue", "--bytes")
     == CommandResult {
       exit_code: 1,
       stderr: cleared(3)
@@ -1110,15 +1038,13 @@ test "--bytes changes no refusal" with scenarios {
     }
 
   text = each("", "thread A: push 300", "thread A: enqueue 300", "thread A: enqueue 300\nrun A 6")
-  refused = shrunk(two_locks, text, "")
-  expect refused.exit_code != 0 and shrunk(two_locks, text, "--bytes") == refused
+  refused = shrunk(two_locks(8), text, "--workers 1")
+  expect refused.exit_code != 0 and shrunk(two_locks(8), text, "--workers 1 --bytes") == refused
 }
 
 test "stress doesn't take --bytes" with scenarios {
-  with_tool(() => {
-    result = run_command("stress early-claim.json --bytes")
-    expect (result.exit_code, result.stdout) == (2, "") and result.stderr.contains("--bytes")
-  })
+  result = stressed(early_claim(8), "--bytes")
+  expect (result.exit_code, result.stdout) == (2, "") and result.stderr.contains("--bytes")
 }
 
 // The dequeue gets 263 in place of 7, and both have the low byte 7.
@@ -1169,21 +1095,20 @@ test "a value whose low byte would hide the failure gets another, and the report
     # In an order that explains the earlier answers, a plain queue holds [7, 8] and answers 7.
 
     """
-  expect explored(late_read, same_low_byte, "--bytes") == CommandResult {
+  expect explored(late_read(2), same_low_byte, "--bytes") == CommandResult {
     stdout: "# Limits: up to 4 operations and any number of preemptions\n{printed}",
     stderr: cleared(3),
   }
 
-  result = shrunk(late_read, same_low_byte, "--bytes")
+  result = shrunk(late_read(2), same_low_byte, "--workers 1 --bytes")
   expect result.stdout.cut_text("# Low").1 == printed.cut_text("# Low").1
-  expect result.stderr == shrunk(late_read, same_low_byte, "").stderr
+  expect result.stderr == shrunk(late_read(2), same_low_byte, "--workers 1").stderr
 
-  again = shrunk(late_read, result.stdout, "")
+  again = shrunk(late_read(2), result.stdout, "--workers 1")
   expect (again.exit_code, again.stderr) == (0, "")
 }
 
 test "with --bytes, the next byte up from 255 is 0" with scenarios {
-  source = `{"capacity": 1, "enqueue": {"sync": "lock"}, "dequeue": {"sync": "cas", "order": "counter_first"}}`
   text = """
     thread P: enqueue 255, enqueue -1
     thread C: dequeue
@@ -1224,15 +1149,15 @@ test "with --bytes, the next byte up from 255 is 0" with scenarios {
     # In an order that explains the earlier answers, a plain queue holds [255] and answers 255.
 
     """
-  expect explored(source, text, "--bytes") == CommandResult { stdout: printed, stderr: cleared(2) }
+  expect explored(late_read(1), text, "--bytes")
+    == CommandResult { stdout: printed, stderr: cleared(2) }
 }
 
 // C gets 257 in place of 1, 2 or 3, which were enqueued together. Those are the bytes that are
 // tried for it, since none is free. No search is known to end at such a run, so this one is made by
 // hand.
 test "if no bytes are found that fail, there's no report" {
-  dequeue = End { sync: :cas, order: :counter_first }
-  crowded = Model { capacity: 256, enqueue: End { sync: :cas, order: :counter_first }, dequeue }
+  crowded = counters_first(256)
   var text = "thread A: enqueue 1\nthread B: enqueue 2\nthread D: enqueue 3\nthread C: dequeue\n"
   for value in 4..=257 { text.add("thread P: enqueue {value}\n") }
   text.add("run A 3\nrun B 3\nrun D 4\nrun B 1\nrun A 1\nrun P {4 * 253}\nrun C 3\nrun P 4\n")

@@ -39,6 +39,11 @@ pub fn aba(capacity: Int) -> Model {
   Model { ..two_locks(capacity), dequeue: End { sync: :cas }, counters_wrap_at: 2 * capacity }
 }
 
+// A lock for the dequeues makes `aba` sound.
+pub fn mended_aba(capacity: Int) -> Model {
+  Model { ..aba(capacity), dequeue: End { sync: :lock } }
+}
+
 const aba_file: [u8] = embed "../../examples/aba.json"
 const early_claim_file: [u8] = embed "../../examples/early-claim.json"
 const two_locks_file: [u8] = embed "../../examples/two-locks.json"
