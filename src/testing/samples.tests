@@ -1,10 +1,21 @@
-// Runs, models and operations that several modules' tests make, most of them at random.
+// Schedules that several modules' tests use, and generators of runs, models and operations.
 import random
 import ../queue/history { Call }
 import ../queue/model { End, Model, Order, Sync }
 import ../queue/replay { Run, replay }
 import ../queue/schedule
 import ../queue/simulator { Operation, Simulator }
+
+// With `early_claim`, main's second dequeue gets garbage. The steps stop before its third.
+pub const recording = """
+  thread isr: enqueue 7, enqueue 8
+  thread main: dequeue, dequeue, dequeue
+  run isr 7
+  run main 8
+  run isr 1
+  """
+
+pub const two_pairs = "thread P: enqueue 1, enqueue 2\nthread C: dequeue, dequeue\n"
 
 pub fn replay_text(model: Model, text: Str) -> Run { replay(model, schedule.parse(text)) }
 
