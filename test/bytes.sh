@@ -1,6 +1,7 @@
 #!/bin/sh
 # Runs the built program with --bytes on recordings of their real size. It starts in an empty folder.
 set -eu
+. "$(dirname "$0")/helpers.sh"
 
 # Runs the command $1 with the model $2 on the file `recorded`, and expects $3 stand-ins.
 expect_bytes() {
@@ -22,15 +23,9 @@ expect_bytes shrink "$aba" 0
 expect_bytes explore "$aba" 0
 
 # Every byte is taken, and 1025 overwrites 1, which has the same low byte.
-cat > overflows.json <<'END'
-{
-  "capacity": 1024,
-  "enqueue": { "sync": "lock" },
-  "dequeue": { "sync": "lock", "order": "counter_first" }
-}
-END
+overflowing 1024 > overflowing.json
 {
   seq 1025 | sed 's/^/thread P: enqueue /'
   printf '%s\n' 'thread C: dequeue' 'run P 6144' 'run C 4' 'run P 6' 'run C 2'
 } > recorded
-expect_bytes shrink overflows.json 1
+expect_bytes shrink overflowing.json 1

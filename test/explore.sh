@@ -1,6 +1,7 @@
 #!/bin/sh
 # Runs the built program's `explore` on recordings of their real size. It starts in an empty folder.
 set -eu
+. "$(dirname "$0")/helpers.sh"
 
 aba=$(dirname "$0")/../examples/aba.json
 sed 's/"cas"/"lock"/' "$aba" > mended.json
@@ -21,9 +22,7 @@ expect_smallest "$aba" recorded '7 operations, 3 preemptions'
 "$PROGRAM" shrink "$aba" recorded --workers 1 > shrunk 2> log
 expect_smallest "$aba" shrunk '7 operations, 4 preemptions'
 
-code=0
-"$PROGRAM" explore mended.json shrunk > report 2> log || code=$?
-test "$code" = 1
+expect_exit 1 "$PROGRAM" explore mended.json shrunk > report
 test ! -s report
 grep -qx 'qshrink: nothing fails with up to 9 operations and any number of preemptions' log
 
@@ -36,18 +35,12 @@ expect_smallest "$aba" repeats '7 operations, 3 preemptions'
 expect_smallest "$aba" long '7 operations, 3 preemptions'
 
 # A fault that only shows when the queue is full, and then only to a value that differs.
-cat > overflows.json <<'END'
-{
-  "capacity": 32,
-  "enqueue": { "sync": "lock" },
-  "dequeue": { "sync": "lock", "order": "counter_first" }
-}
-END
+overflowing 32 > overflowing.json
 {
   yes 'thread P: enqueue 7' | head -n 500
   printf '%s\n' 'thread P: enqueue 8' 'thread C: dequeue'
 } > sevens
-expect_smallest overflows.json sevens '34 operations, 2 preemptions'
+expect_smallest overflowing.json sevens '34 operations, 2 preemptions'
 
 # A search that's too large to finish says how far it has got while it's still running.
 timeout 60 "$PROGRAM" explore mended.json recorded > report 2> progress &
@@ -60,6 +53,4 @@ kill "$search"
 wait "$search" || true
 test ! -s report
 
-code=0
-"$PROGRAM" explore "$aba" shrunk > /dev/full 2> log || code=$?
-test "$code" = 3
+expect_exit 3 "$PROGRAM" explore "$aba" shrunk > /dev/full

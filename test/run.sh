@@ -1,6 +1,7 @@
 #!/bin/sh
 # Runs the built program, $PROGRAM, on recordings of their real size. It starts in an empty folder.
 set -eu
+. "$(dirname "$0")/helpers.sh"
 
 examples=$(dirname "$0")/../examples
 
@@ -28,16 +29,8 @@ grep -q '^# 100,000 operations' recorded
 expect_shrunk "$examples/aba.json" 9
 
 # 64 threads, and a fault that only shows when a long queue is full.
-cat > long.json <<'END'
-{
-  "capacity": 256,
-  "enqueue": { "sync": "lock" },
-  "dequeue": { "sync": "lock", "order": "counter_first" }
-}
-END
-"$PROGRAM" stress long.json --producers 56 --consumers 8 --operations 100 > recorded
-expect_shrunk long.json 258
+overflowing 256 > overflowing.json
+"$PROGRAM" stress overflowing.json --producers 56 --consumers 8 --operations 100 > recorded
+expect_shrunk overflowing.json 258
 
-code=0
-"$PROGRAM" stress "$examples/aba.json" > /dev/full 2> log || code=$?
-test "$code" = 3
+expect_exit 3 "$PROGRAM" stress "$examples/aba.json" > /dev/full

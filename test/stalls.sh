@@ -2,12 +2,12 @@
 # Gives the built program, $PROGRAM, small files that are hard for `explore`, and expects answers in
 # seconds. It starts in an empty folder.
 set -eu
+. "$(dirname "$0")/helpers.sh"
 
 # Explores the file `calls` against model.json, and expects this exit code.
 expect_in_time() {
-  code=0
-  timeout 30 "$PROGRAM" explore model.json calls > report 2> log || code=$?
-  test "$code" = "$1" || { echo "exit code $code"; cat model.json; tail -n 1 log; exit 1; }
+  expect_exit "$1" timeout 30 "$PROGRAM" explore model.json calls > report \
+    || { cat model.json; exit 1; }
 }
 
 # Five enqueues race, and may leave their values in any order.
@@ -34,13 +34,7 @@ for dequeues in 0 1 2 3 4; do
 done
 
 # The queue has to fill before the dequeue can go wrong, so the report has over 1,500 steps.
-cat > model.json <<'END'
-{
-  "capacity": 256,
-  "enqueue": { "sync": "lock" },
-  "dequeue": { "sync": "lock", "order": "counter_first" }
-}
-END
+overflowing 256 > model.json
 {
   seq 257 | sed 's/^/thread P: enqueue /'
   echo 'thread C: dequeue'

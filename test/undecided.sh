@@ -2,6 +2,7 @@
 # Gives the built program, $PROGRAM, a recording that its checker has to give up on. That takes the
 # checker's whole budget, which is about 1 GB.
 set -eu
+. "$(dirname "$0")/helpers.sh"
 
 cat > model.json <<'END'
 {
@@ -28,9 +29,7 @@ END
 
 # Shrinks the file $1, and expects exit code 4 and just the lines that follow on standard error.
 expect_undecided() {
-  code=0
-  "$PROGRAM" shrink model.json "$1" > report 2> log || code=$?
-  test "$code" = 4
+  expect_exit 4 "$PROGRAM" shrink model.json "$1" > report
   test ! -s report
   shift
   printf '%s\n' "$@" | diff - log
@@ -46,16 +45,14 @@ expect_undecided cut 'warn: cut stops early, after 519 steps, with 1 operation u
 # `stress` doesn't pass over a run that it can't decide.
 stress_runs() {
   "$PROGRAM" stress model.json --producers 128 --consumers 1 --mixed 100 --operations 2 \
-    --seed 14807 --runs "$1" > report 2> log
+    --seed 14807 --runs "$1" > report
 }
 
-code=0
-stress_runs 1 || code=$?
+expect_exit 4 stress_runs 1
 echo "qshrink: no failure found, but 1 run couldn't be decided" | diff - log
-test "$code" = 4
 test ! -s report
 
 # The next run fails, and is printed as usual.
-stress_runs 2
+expect_exit 0 stress_runs 2
 test ! -s log
 grep -qx '# 458 operations, 452 preemptions, 2,140 steps' report
