@@ -60,7 +60,7 @@ pub fn Orders.after(
 }
 
 // Drops each ending that another can still become, by placing a call that's under way. Otherwise
-// the orders would depend on which calls had begun by the time that `finished_thread`'s ended.
+// the orders would depend on which calls had begun when the call of `finished_thread` ended.
 fn drop_early(
   edit endings: List<Ending>,
   capacity: Int,
