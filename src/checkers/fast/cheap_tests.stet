@@ -12,9 +12,13 @@ fn has_overtaking(events: [Event]) -> Bool {
     deadlines[at] = deadlines[at + 1]
     :adds(item) = event.effect else continue
     exit = exits[item]
-    first_behind = events.partition_point(other => other.started <= event.ended)
-    if exit.latest < event.started or deadlines[first_behind] < exit.earliest { return true }
+    if exit.latest < event.started { return true }
     deadlines[at] = min(deadlines[at], exit.latest)
+
+    // Only an item that leaves sooner can have overtaken this one, and usually there's none.
+    if deadlines[at + 1] >= exit.earliest { continue }
+    first_behind = events.partition_point(other => other.started <= event.ended)
+    if deadlines[first_behind] < exit.earliest { return true }
   }
 
   false
